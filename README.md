@@ -1,0 +1,3 @@
+# owed
+
+Prepares small settings updates for payment terminals that connect irregularly.

@@ -1,0 +1,45 @@
+// The vendor's chains, stores and terminals, and the settings that each terminal should have.
+import ./values { Groups, Settings, Value }
+
+// What one chain, store or terminal sets. A none takes away a setting that would be inherited.
+pub type Layer = Map<Text, Value?>
+
+pub data Terminal { chain: Text, store: Text, desired: Settings }
+
+// The terminals are keyed by their ids, in the order of the vendor's file.
+pub data Fleet { groups: Groups, terminals: Map<Text, Terminal> }
+
+pub fn desired_settings(chain: Layer, store: Layer, terminal: Layer) -> Settings {
+  // The most specific layer that mentions a setting decides it.
+  claim every name: Text {
+    if terminal.has(name) {
+      result.get(name) == terminal[name]
+    } else if store.has(name) {
+      result.get(name) == store[name]
+    } else if chain.has(name) {
+      result.get(name) == chain[name]
+    } else {
+      not result.has(name)
+    }
+  }
+
+  var settings = Settings()
+  overlay(edit settings, chain)
+  overlay(edit settings, store)
+  overlay(edit settings, terminal)
+  settings
+}
+
+fn overlay(edit settings: Settings, layer: Layer) {
+  claim every name: Text {
+    if layer.has(name) {
+      settings.get(name) == layer[name]
+    } else {
+      settings.get(name) == (old settings).get(name)
+    }
+  }
+
+  for name, choice in layer {
+    if choice is some(value) { settings[name] = value } else { settings.swap_remove(name) }
+  }
+}

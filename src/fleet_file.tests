@@ -1,0 +1,49 @@
+fn fleet_with(chain: Str = "", store: Str = "", terminal: Str = "", groups: Str = "") -> Fleet {
+  terminals = "\{\"T\":\{\"settings\":\{{terminal}}}}"
+  stores = "\{\"S\":\{\"settings\":\{{store}},\"terminals\":{terminals}}}"
+  chains = "\{\"C\":\{\"settings\":\{{chain}},\"stores\":{stores}}}"
+  parse("\{\"names\":[\"a\",\"b\",\"c\"],\"groups\":\{{groups}},\"chains\":{chains}}")
+}
+
+fn value_in(fleet: Fleet, name: Str) -> Text? {
+  fleet.terminals["T"].desired.get(name).map(value => value.json)
+}
+
+test "a terminal's own settings win over its store's, and those over its chain's" {
+  fleet = fleet_with(`"a":1,"b":1,"c":1`, `"b":2,"c":2`, `"c":3`)
+  expect value_in(fleet, "a") == "1"
+  expect value_in(fleet, "b") == "2"
+  expect value_in(fleet, "c") == "3"
+}
+
+test "null takes a setting away, and a terminal can bring it back" {
+  fleet = fleet_with(`"a":1,"b":1`, `"a":null,"b":null`, `"b":3`)
+  expect value_in(fleet, "a") is none
+  expect value_in(fleet, "b") == "3"
+}
+
+test "respelling a value doesn't change it" {
+  expect fleet_with(`"a":{"y":12.50, "x":"\u00e9"}`) == fleet_with(`"a":{"x":"é","y":12.5}`)
+  expect fleet_with(`"a":["en","fr"]`) != fleet_with(`"a":["fr","en"]`)
+  expect fleet_with(`"a":1`) != fleet_with(`"a":"1"`)
+}
+
+test "groups are read" {
+  expect fleet_with(groups: `"g":["a","c"]`).groups == Map.of_pairs([("a", "g"), ("c", "g")])
+}
+
+test "a slip is refused, with its place" {
+  expect fleet_with(store: `"d":1`) fails json.Error { path: "chains.C.stores.S.settings.d", .. }
+  expect fleet_with(groups: `"g":["a","d"]`) fails json.Error { path: "groups.g[1]", .. }
+  expect fleet_with(groups: `"g":["a"],"h":["a"]`) fails json.Error { path: "groups.h[0]", .. }
+  expect fleet_with(`"a":1,"a":2`) fails json.Error { .. }
+  expect parse(`{"names":[],"group":{},"chains":{}}`) fails json.Error { path: "group", .. }
+}
+
+test "a terminal can't be in two stores" {
+  stores = `{"S":{"terminals":{"T":{}}},"R":{"terminals":{"T":{}}}}`
+  expect parse("\{\"names\":[],\"chains\":\{\"C\":\{\"stores\":{stores}}}}") fails json.Error {
+    path: "chains.C.stores.R.terminals.T",
+    ..,
+  }
+}

@@ -1,0 +1,46 @@
+// The command line. Each command loads its files through folder.stet, and leaves every decision to
+// modules that use no ports.
+import cli
+import io
+import system
+import ./folder
+import ./reports
+
+// Prepares the settings updates that payment terminals are still owed.
+data Options {
+  dir: cli.File?,  // the folder that has settings.json (default: this one)
+  command: Command,
+}
+
+type Command =
+  | show(terminal: Text)  // print one terminal's settings
+
+Options is cli.Cli { dir as "-d --dir DIR", command as "COMMAND" }
+
+data NoSuchTerminal { id: Text }
+
+fn show(dir: Path, id: Str) {
+  fleet = folder.load_fleet(dir)
+  terminal = fleet.terminals.get(id) else fail NoSuchTerminal { id }
+  io.write_stdout(reports.terminal_details(id, terminal))
+}
+
+fn report_error(message: Str) -> u8 { io.report(2, "owed: {system.unquoted_line(message)}") }
+
+fn main() -> u8 {
+  options = cli.read<Options>("owed") catch e { return cli.report(e) }
+  dir: Path = if options.dir is some(named) { named.path() } else { "." }
+  {
+    match options.command {
+      :show(id) => show(dir, id)
+    }
+  } catch failure {
+    return match failure {
+      io.Error(e) => report_error(e.unquoted())
+      folder.BadFile(e) => report_error(e.message)
+      NoSuchTerminal(e) => report_error("settings.json has no terminal {e.id}")
+    }
+  }
+
+  0
+}
