@@ -1,0 +1,98 @@
+// The difference between two sets of settings, which is what a small update carries.
+import ./values { Groups, Settings, Value }
+
+// The new value of each setting that an update carries. A none removes the setting.
+pub type Changes = Map<Text, Value?>
+
+// A terminal that holds `start`, and sets or removes all that's in `changes`, holds just `desired`.
+pub spec fn leads_to(start: Settings, changes: Changes, desired: Settings) -> Bool {
+  every name: Text {
+    if changes.has(name) {
+      desired.get(name) == changes[name]
+    } else {
+      desired.get(name) == start.get(name)
+    }
+  }
+}
+
+// If `changes` has one setting of a group, it has all of them that the terminal has or should have.
+pub spec fn keeps_groups_whole(
+  start: Settings,
+  changes: Changes,
+  desired: Settings,
+  groups: Groups,
+) -> Bool {
+  every name: Text, other: Text {
+    if changes.has(name) and groups.has(name) and groups.get(other) == groups.get(name) {
+      changes.has(other) or not (start.has(other) or desired.has(other))
+    }
+  }
+}
+
+pub fn between(start: Settings, desired: Settings, groups: Groups) -> Changes {
+  claim leads_to(start, result, desired)
+  claim keeps_groups_whole(start, result, desired, groups)
+
+  // The update is small: a setting is in it only if it has changed, or another in its group has.
+  claim every name, _ in result {
+    start.get(name) != desired.get(name) or any other, group in groups {
+      groups.get(name) == group and start.get(other) != desired.get(other)
+    }
+  }
+
+  touched = changed_groups(start, desired, groups)
+  var changes = Changes()
+  for name, value in desired {
+    invariant every done: Text {
+      changes.has(done)
+        == (desired.has(done)
+          and not _rest.has(done)
+          and must_travel(done, start, desired, groups, touched))
+    }
+
+    invariant every done, choice in changes { choice == desired.get(done) }
+
+    if must_travel(name, start, desired, groups, touched) { changes[name] = value }
+  }
+
+  spec to_set = changes
+  for name, _ in start {
+    invariant every done: Text {
+      changes.has(done)
+        == (to_set.has(done) or (start.has(done) and not _rest.has(done) and not desired.has(done)))
+    }
+
+    invariant every done, choice in changes { choice == desired.get(done) }
+
+    if not desired.has(name) { changes[name] = none }
+  }
+
+  changes
+}
+
+fn must_travel(
+  name: Text,
+  start: Settings,
+  desired: Settings,
+  groups: Groups,
+  touched: Set<Text>,
+) -> Bool {
+  start.get(name) != desired.get(name) or (groups.get(name) is some(group) and touched.has(group))
+}
+
+fn changed_groups(start: Settings, desired: Settings, groups: Groups) -> Set<Text> {
+  claim every name, group in groups {
+    if start.get(name) != desired.get(name) { result.has(group) }
+  }
+
+  claim every changed in result {
+    any name, group in groups { group == changed and start.get(name) != desired.get(name) }
+  }
+
+  var touched = Set<Text>()
+  for name, group in groups {
+    if start.get(name) != desired.get(name) { touched.add(group) }
+  }
+
+  touched
+}
