@@ -1,7 +1,10 @@
 // The files in the folder that the tool works in.
+import bytes
 import io
 import ./fleet { Fleet }
 import ./fleet_file
+import ./record { Outbox, Record }
+import ./wire
 
 // A file that was read, but makes no sense.
 pub data BadFile { message: Text }
@@ -11,4 +14,33 @@ pub fn load_fleet(dir: Path) -> Fleet {
   fleet_file.parse(source) catch e {
     fail BadFile { message: "settings.json: {e.public_message()}" }
   }
+}
+
+// Keeps other runs out until the result is dropped.
+pub fn lock(dir: Path) -> io.Lock { io.lock("{dir}/") }
+
+pub fn load_record(dir: Path) -> Record {
+  // A record is saved before the first outbox, so look for them in the other order.
+  has_run = io.exists("{dir}/outbox.jsonl")
+  saved = io.read("{dir}/record.bin") catch io.Error { reason: :missing, .. } {
+    if not has_run { return Record.new() }
+
+    // Starting afresh would give new messages the versions of old ones.
+    fail BadFile { message: "record.bin is missing, but outbox.jsonl shows that there was one" }
+  }
+
+  bytes.try_decode<Record>(saved) else fail BadFile { message: "record.bin is damaged" }
+}
+
+pub fn save_record(dir: Path, record: Record) {
+  claim if succeeds { io.save returned _ }
+
+  io.save("{dir}/record.bin", bytes.encode(record))
+}
+
+pub fn save_outbox(dir: Path, outbox: Outbox) {
+  io.save_with(
+    "{dir}/outbox.jsonl",
+    add => for id, message in outbox { add("{wire.message_line(id, message)}\n") },
+  )
 }

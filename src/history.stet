@@ -1,4 +1,5 @@
 // What one terminal was sent and what it has confirmed, and so what it's still owed.
+import bytes { Bytes }
 import ./changes { Changes, keeps_groups_whole, leads_to }
 import ./values { Groups, Settings }
 
@@ -22,20 +23,24 @@ pub type History {
   // The unanswered messages, by version. The terminal may have applied any of them.
   pub readonly awaited: Map<Version, Message> = Map(),
 }
-  claim @confirmed_version() <= @last_version
+  claim version_of(@confirmed) <= @last_version
   claim every version, message in @awaited {
-    message.version == version and @confirmed_version() < version <= @last_version
+    message.version == version and version_of(@confirmed) < version <= @last_version
   }
   // The record never moves backward.
   claim every method {
     @confirmed_version() >= (old self).confirmed_version() and @last_version >= old @last_version
   }
 
+pub History is Bytes
+
 pub type Need = nothing | answer | update(Update) | replacement
 
 pub fn History.new() -> History { History {} }
 
-pub fn History.confirmed_version(self) -> Version { @confirmed?.version else 0 }
+pub fn History.confirmed_version(self) -> Version { version_of(@confirmed) }
+
+fn version_of(confirmed: Confirmed?) -> Version { confirmed?.version else 0 }
 
 pub fn History.need(self, desired: Settings, groups: Groups) -> Need {
   if @awaited.get(@last_version) is some(latest) and @still_serves(latest, desired, groups) {

@@ -4,6 +4,7 @@ import cli
 import io
 import system
 import ./folder
+import ./record { Record }
 import ./reports
 
 // Prepares the settings updates that payment terminals are still owed.
@@ -13,11 +14,29 @@ data Options {
 }
 
 type Command =
+  | run                   // write the messages that are owed to outbox.jsonl
   | show(terminal: Text)  // print one terminal's settings
 
 Options is cli.Cli { dir as "-d --dir DIR", command as "COMMAND" }
 
 data NoSuchTerminal { id: Text }
+
+// No message goes out before it's on record. If a run stops in between, the next writes the outbox.
+claim before folder.save_outbox(_, outbox) {
+  last Record.prepare returned prepared
+    and identical(prepared, outbox)
+    and folder.save_record returned _
+}
+
+fn run(dir: Path) {
+  _lock = folder.lock(dir)
+  fleet = folder.load_fleet(dir)
+  var record = folder.load_record(dir)
+  outbox = record.prepare(fleet, Clock.now())
+  folder.save_record(dir, record)
+  folder.save_outbox(dir, outbox)
+  io.write_stdout(reports.run_summary(fleet, outbox))
+}
 
 fn show(dir: Path, id: Str) {
   fleet = folder.load_fleet(dir)
@@ -32,6 +51,7 @@ fn main() -> u8 {
   dir: Path = if options.dir is some(named) { named.path() } else { "." }
   {
     match options.command {
+      :run => run(dir)
       :show(id) => show(dir, id)
     }
   } catch failure {

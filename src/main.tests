@@ -1,11 +1,19 @@
 // These tests run the real main on a simulated machine.
-import server/scenarios { CommandResult, run_command, write_file }
+import server/scenarios { CommandResult, read_file, remove_file, run_command, write_file }
 
 const example: [u8] = embed "../example/settings.json"
 
 fn with_example(scene: fn()) {
   scenarios.run(main, autostart: false, files: [("settings.json", example)], scene)
 }
+
+fn edit_settings(from: Str, to: Str) {
+  text = read_file("settings.json") else panic("there are settings")
+  expect text.contains(from)
+  write_file("settings.json", text.replace(from, to))
+}
+
+fn outbox_text() -> Text { read_file("outbox.jsonl") else panic("there's an outbox") }
 
 fn refusal(message: Str) -> CommandResult {
   CommandResult { exit_code: 2, stderr: "owed: {message}\n" }
@@ -38,5 +46,43 @@ test "settings that are missing or wrong are reported" with scenarios {
     write_file("settings.json", `{"names":[],"chains":{"C":{"settings":{"a":1},"stores":{}}}}`)
     expect run_command("show T1")
       == refusal(`settings.json: "chains.C.settings.a": this setting isn't listed in names`)
+  })
+}
+
+test "the first run sends everything, and a second offers the same messages" with scenarios {
+  with_example(() => {
+    expect run_command("run") == CommandResult {
+      stdout: "Up to date: 0 of 3 terminals.\nOutbox: 0 updates, 3 replacements.\n",
+    }
+
+    first = outbox_text()
+    expect first.lines()[1]
+      == `{"terminal":"T2","version":1,"kind":"replace","settings":{"languages":["en"],`
+        + `"receipt.footer":"Thank you!","receipt.header":"The Beanery","tip.enabled":false}}`
+    expect run_command("run").exit_code == 0
+    expect outbox_text() == first
+  })
+}
+
+test "a terminal that leaves the fleet gets nothing, and keeps its numbering" with scenarios {
+  with_example(() => {
+    expect run_command("run").exit_code == 0
+    edit_settings(`"T3": {}`, "")
+    expect run_command("run").exit_code == 0
+    expect not outbox_text().contains("T3")
+    edit_settings(`"T1": {}`, `"T1": {}, "T3": {}`)
+    expect run_command("run").exit_code == 0
+    expect outbox_text().contains(`"terminal":"T3","version":2,"kind":"replace"`)
+  })
+}
+
+test "a damaged or lost record stops the run" with scenarios {
+  with_example(() => {
+    expect run_command("run").exit_code == 0
+    write_file("record.bin", "nonsense")
+    expect run_command("run") == refusal("record.bin is damaged")
+    remove_file("record.bin")
+    expect run_command("run")
+      == refusal("record.bin is missing, but outbox.jsonl shows that there was one")
   })
 }
