@@ -15,14 +15,29 @@ pub data Message {
   update: Update?,     // This is none in a complete replacement.
 }
 
-pub data Confirmed { version: Version, settings: Settings }
+pub data Confirmed { version: Version, settings: Settings } where version > 0
+
+// What a terminal says about one message. `wrong_base` means that it isn't at the update's base.
+pub type Answer = applied | rejected(Rejection) | wrong_base
+
+// `names` are the settings that the terminal objects to.
+pub data Rejection { names: Set<Text>, reason: Text }
+
+// A message that the terminal said it didn't apply.
+pub data Refusal { version: Version, sent_at: Moment, rejection: Rejection? }
 
 pub type History {
   pub readonly last_version: Version = 0,
   pub readonly confirmed: Confirmed? = none,
   // The unanswered messages, by version. The terminal may have applied any of them.
   pub readonly awaited: Map<Version, Message> = Map(),
+  // The refused messages since the confirmed one, in the order of their versions.
+  pub readonly refusals: List<Refusal> = [],
+  // The terminal may be at any version up to this one, whose settings we can't vouch for. That ends
+  // when it confirms a later one.
+  pub readonly doubted_version: Version = 0,
 }
+  claim @doubted_version <= @last_version
   claim version_of(@confirmed) <= @last_version
   claim every version, message in @awaited {
     message.version == version and version_of(@confirmed) < version <= @last_version
@@ -42,13 +57,24 @@ pub fn History.confirmed_version(self) -> Version { version_of(@confirmed) }
 
 fn version_of(confirmed: Confirmed?) -> Version { confirmed?.version else 0 }
 
+// Whether the record allows for the terminal really being at this version.
+pub spec fn History.allows_for(self, version: Int) -> Bool {
+  version == @confirmed_version()
+    or @awaited.has(version)
+    or @confirmed_version() <= version <= @doubted_version
+}
+
+pub fn History.is_in_doubt(self) -> Bool {
+  @doubted_version > 0 and @doubted_version >= @confirmed_version()
+}
+
 pub fn History.need(self, desired: Settings, groups: Groups) -> Need {
   if @awaited.get(@last_version) is some(latest) and @still_serves(latest, desired, groups) {
     return :answer
   }
 
   confirmed = @confirmed else return :replacement
-  if not @awaited.is_empty() { return :replacement }
+  if @is_in_doubt() or not @awaited.is_empty() { return :replacement }
   if confirmed.settings == desired { return :nothing }
   :update(update_from(confirmed, desired, groups))
 }
@@ -56,10 +82,11 @@ pub fn History.need(self, desired: Settings, groups: Groups) -> Need {
 // An unanswered message is offered again as it is, for as long as it's the right one. Otherwise
 // every run would outdate the message that a slow terminal is about to confirm.
 fn History.still_serves(self, message: Message, desired: Settings, groups: Groups) -> Bool {
-  if message.settings != desired { return false }
+  if message.settings != desired or message.version <= @doubted_version { return false }
   update = message.update else return true
   confirmed = @confirmed else return false
-  @awaited.all((version, _) => version == message.version)
+  not @is_in_doubt()
+    and @awaited.all((version, _) => version == message.version)
     and update == update_from(confirmed, desired, groups)
 }
 
@@ -90,8 +117,30 @@ pub fn History.prepare(edit self, desired: Settings, groups: Groups, now: Moment
       and keeps_groups_whole(start.settings, update.changes, desired, groups)
   }
 
+  // A terminal gets nothing only if it has confirmed what's desired.
+  claim if result is none { @confirmed is some(held) and held.settings == desired }
+
+  // It gets less than a replacement only if it can't be at any version but the confirmed one.
+  claim if result is not some(Message { update: none, .. }) {
+    @doubted_version < @confirmed_version() and every version: Int {
+      if @allows_for(version) {
+        version == @confirmed_version() or version == result?.version
+      }
+    }
+  }
+
+  // A terminal whose condition is known is never sent more than it needs.
+  claim if old @confirmed is some(held)
+      and held.version > old @doubted_version
+      and (old @awaited).is_empty() {
+    if held.settings == desired { result is none } else { result?.update is not none }
+  }
+
   update: Update? = match @need(desired, groups) {
-    :nothing => return none
+    :nothing => {
+      @refusals.clear()  // The vendor has withdrawn whatever was refused.
+      return none
+    }
     :answer => return @awaited[@last_version]
     :update(small) => small
     :replacement => none
@@ -103,9 +152,56 @@ pub fn History.prepare(edit self, desired: Settings, groups: Groups, now: Moment
   message
 }
 
-// Takes the terminal's word that it has applied this version.
-pub fn History.confirm(edit self, version: Version) {
-  message = @awaited.get(version) else return
-  @confirmed = Confirmed { version, settings: message.settings }
-  @awaited.retain((other, _) => other > version)
+// Takes the terminal's word about one version. Answers may come late, twice or in any order.
+pub fn History.acknowledge(edit self, version: Version, answer: Answer) {
+  // Just one thing confirms settings: hearing that the message that had them was applied.
+  claim if answer is :applied and (old @awaited).get(version) is some(message) {
+    @confirmed is some(now) and now.version == version and identical(now.settings, message.settings)
+  } else {
+    identical(@confirmed, old @confirmed)
+  }
+
+  // An answer about an earlier version than the confirmed one changes nothing.
+  claim if version < (old self).confirmed_version() { identical(self, old self) }
+
+  // No answer that's true, however late, makes the record rule out where the terminal really is.
+  claim every real: Int {
+    if (old self).allows_for(real)
+        and if answer is :applied { version <= real } else { version != real } {
+      @allows_for(real)
+    }
+  }
+
+  // A version that we hear of is never given to a later message, which that answer would confirm.
+  claim @last_version >= version
+
+  if version < @confirmed_version() { return }
+  if version > @last_version {
+    // Someone sent a message that isn't on record, which may have been restored from a backup.
+    @last_version = version
+    @doubted_version = version
+    return
+  }
+
+  match answer {
+    :applied => if @awaited.get(version) is some(message) {
+      @confirmed = Confirmed { version, settings: message.settings }
+      @awaited.retain((other, _) => other > version)
+      @refusals.retain(refusal => refusal.version > version)
+    } else if version > @confirmed_version() {
+      // We don't have this version's settings, as when the terminal refused it before.
+      @doubted_version = max(@doubted_version, version)
+    }
+    :rejected(rejection) => @note_refusal(version, rejection)
+    :wrong_base => {
+      @note_refusal(version, none)
+      @doubted_version = max(@doubted_version, version)
+    }
+  }
+}
+
+fn History.note_refusal(edit self, version: Version, rejection: Rejection?) {
+  message = @awaited.swap_remove(version) else return
+  @refusals.push(Refusal { version, sent_at: message.sent_at, rejection })
+  @refusals.sort_by(refusal => refusal.version)
 }

@@ -15,7 +15,7 @@ fn History.offer(edit self, a: Int, groups: Groups = Groups()) -> Text {
 fn settled() -> History {
   var history = History.new()
   expect history.offer(1) == "1 replaces all"
-  history.confirm(1)
+  history.acknowledge(1, :applied)
   history
 }
 
@@ -24,7 +24,7 @@ test "a message is offered until it's confirmed" {
   expect history.offer(1) == "1 replaces all"
   expect history.offer(1) == "1 replaces all"
   expect history.confirmed is none
-  history.confirm(1)
+  history.acknowledge(1, :applied)
   expect history.offer(1) == "nothing"
 }
 
@@ -51,9 +51,76 @@ test "a late acknowledgment can move the record forward, but never back" {
   _ = history.offer(2)
   _ = history.offer(3)
   _ = history.offer(4)
-  history.confirm(3)
+  history.acknowledge(3, :applied)
   expect history.confirmed == Confirmed { version: 3, settings: settings_with(3) }
-  history.confirm(each(1, 2, 3))
+  history.acknowledge(each(1, 2, 3), :applied)
   expect history.confirmed == Confirmed { version: 3, settings: settings_with(3) }
   expect history.offer(4) == "4 replaces all"
+}
+
+fn rejecting_a() -> Answer { :rejected(Rejection { names: Set.of(["a"]), reason: "no" }) }
+
+test "a rejected update is tried again under a new version, and each refusal counts once" {
+  var history = settled()
+  _ = history.offer(2)
+  history.acknowledge(2, rejecting_a())
+  expect history.offer(2) == "3 changes a from 1"
+  history.acknowledge(2, rejecting_a())
+  expect history.offer(2) == "3 changes a from 1"
+  history.acknowledge(3, rejecting_a())
+  expect history.refusals.map(refusal => refusal.version) == [2, 3]
+}
+
+test "refusals end when a later version is confirmed, or the change is withdrawn" {
+  var history = settled()
+  _ = history.offer(2)
+  history.acknowledge(2, rejecting_a())
+  if each(true, false) {
+    _ = history.offer(3)
+    history.acknowledge(3, :applied)
+  } else {
+    expect history.offer(1) == "nothing"
+  }
+
+  expect history.refusals.is_empty()
+}
+
+test "a late confirmation keeps a newer refusal, and makes the condition known" {
+  var history = settled()
+  _ = history.offer(2)
+  _ = history.offer(3)
+  history.acknowledge(3, rejecting_a())
+  history.acknowledge(2, :applied)
+  expect history.refusals.size == 1
+  expect history.offer(3) == "4 changes a from 2"
+}
+
+test "a terminal that isn't at the base gets replacements until it applies one" {
+  var history = settled()
+  _ = history.offer(2)
+  history.acknowledge(2, :wrong_base)
+  expect history.offer(1) == "3 replaces all"
+  history.acknowledge(3, rejecting_a())
+  expect history.offer(1) == "4 replaces all"
+  history.acknowledge(4, :applied)
+  history.acknowledge(2, :wrong_base)
+  expect history.offer(2) == "5 changes a from 4"
+}
+
+test "a terminal that applies what it had rejected gets a replacement" {
+  var history = settled()
+  _ = history.offer(2)
+  history.acknowledge(2, rejecting_a())
+  _ = history.offer(2)
+  history.acknowledge(2, :applied)
+  expect history.offer(2) == "4 replaces all"
+}
+
+test "a version that was never sent confirms nothing, now or later" {
+  var history = settled()
+  history.acknowledge(2, each(Answer.applied, rejecting_a(), Answer.wrong_base))
+  expect history.offer(1) == "3 replaces all"
+  history.acknowledge(2, :applied)
+  expect history.confirmed_version() == 1
+  expect history.offer(1) == "3 replaces all"
 }
