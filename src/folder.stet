@@ -44,3 +44,12 @@ pub fn save_outbox(dir: Path, outbox: Outbox) {
     add => for id, message in outbox { add("{wire.message_line(id, message)}\n") },
   )
 }
+
+// Passes on each line that isn't blank, with its number. A path of none is standard input.
+pub fn each_acknowledgment_line(path: Path?, handle: fn(Int, [u8])) {
+  var number = 0
+  io.reader_or_stdin(path).each_line(line => {
+    number += 1
+    if not line.trim().is_empty() { handle(number, line) }
+  })
+}

@@ -2,10 +2,13 @@
 // modules that use no ports.
 import cli
 import io
+import json
 import system
+import ./fleet { Fleet }
 import ./folder
-import ./record { Record }
+import ./record { Record, Stray }
 import ./reports
+import ./wire
 
 // Prepares the settings updates that payment terminals are still owed.
 data Options {
@@ -14,8 +17,8 @@ data Options {
 }
 
 type Command =
-  | run                   // write the messages that are owed to outbox.jsonl
-  | show(terminal: Text)  // print one terminal's settings
+  | run(acks: List<cli.FileOrDash>)  // read acknowledgments, and write what's owed to outbox.jsonl
+  | show(terminal: Text)             // print one terminal's settings
 
 Options is cli.Cli { dir as "-d --dir DIR", command as "COMMAND" }
 
@@ -28,14 +31,35 @@ claim before folder.save_outbox(_, outbox) {
     and folder.save_record returned _
 }
 
-fn run(dir: Path) {
+fn run(dir: Path, ack_files: [cli.FileOrDash]) -> u8 {
   _lock = folder.lock(dir)
   fleet = folder.load_fleet(dir)
   var record = folder.load_record(dir)
+  var skipped = 0
+  for file in ack_files { skipped += read_acknowledgments(edit record, fleet, file) }
   outbox = record.prepare(fleet, Clock.now())
   folder.save_record(dir, record)
   folder.save_outbox(dir, outbox)
   io.write_stdout(reports.run_summary(fleet, outbox))
+  if skipped > 0 { 1 } else { 0 }
+}
+
+// Returns how many lines it skipped. One terminal's bad line mustn't hold up the whole fleet.
+fn read_acknowledgments(edit record: Record, fleet: Fleet, file: cli.FileOrDash) -> Int {
+  var skipped = 0
+  folder.each_acknowledgment_line(file.path(), (number, line) => {
+    record.acknowledge(fleet, wire.parse_acknowledgment(line)) catch failure {
+      why: Text = match failure {
+        json.Error(e) => e.public_message()
+        Stray(stray) => stray.explanation
+      }
+
+      Log.line(error_line("{file.text()}:{number}: skipped: {why}"))
+      skipped += 1
+    }
+  })
+
+  skipped
 }
 
 fn show(dir: Path, id: Str) {
@@ -44,14 +68,16 @@ fn show(dir: Path, id: Str) {
   io.write_stdout(reports.terminal_details(id, terminal))
 }
 
-fn report_error(message: Str) -> u8 { io.report(2, "owed: {system.unquoted_line(message)}") }
+fn error_line(message: Str) -> LogLine { "owed: {system.unquoted_line(message)}" }
+
+fn report_error(message: Str) -> u8 { io.report(2, error_line(message)) }
 
 fn main() -> u8 {
   options = cli.read<Options>("owed") catch e { return cli.report(e) }
   dir: Path = if options.dir is some(named) { named.path() } else { "." }
   {
     match options.command {
-      :run => run(dir)
+      :run(ack_files) => return run(dir, ack_files)
       :show(id) => show(dir, id)
     }
   } catch failure {

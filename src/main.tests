@@ -15,6 +15,19 @@ fn edit_settings(from: Str, to: Str) {
 
 fn outbox_text() -> Text { read_file("outbox.jsonl") else panic("there's an outbox") }
 
+fn ack(terminal: Str, version: Int, outcome: Str = "applied", more: Str = "") -> Text {
+  "\{\"terminal\":\"{terminal}\",\"version\":{version},\"result\":\"{outcome}\"{more}}\n"
+}
+
+fn run_with(acks: Str) { expect run_command("run -", input: acks).exit_code == 0 }
+
+// Has every terminal confirm its first message.
+fn settle() {
+  run_with("")
+  run_with(ack("T1", 1) + ack("T2", 1) + ack("T3", 1))
+  expect outbox_text() == ""
+}
+
 fn refusal(message: Str) -> CommandResult {
   CommandResult { exit_code: 2, stderr: "owed: {message}\n" }
 }
@@ -84,5 +97,52 @@ test "a damaged or lost record stops the run" with scenarios {
     remove_file("record.bin")
     expect run_command("run")
       == refusal("record.bin is missing, but outbox.jsonl shows that there was one")
+  })
+}
+
+test "a change goes to the terminals that inherit it, with its group" with scenarios {
+  with_example(() => {
+    settle()
+    edit_settings("[10, 15, 20]", "[12.5, 18]")
+    expect run_command("run") == CommandResult {
+      stdout: "Up to date: 1 of 3 terminals.\nOutbox: 2 updates, 0 replacements.\n",
+    }
+
+    rest = `"version":2,"kind":"update","base":1,`
+      + `"set":{"tip.enabled":true,"tip.presets":[12.5,18]},"remove":[]}`
+    expect outbox_text().lines() == [`{"terminal":"T1",` + rest, `{"terminal":"T3",` + rest]
+  })
+}
+
+test "a bad line is reported and skipped, and the rest count" with scenarios {
+  with_example(() => {
+    run_with("")
+    torn = ack("T2", 1).first_bytes(43)
+    write_file("acks", ack("T9", 1) + "\n" + ack("T2", Int.max_value()) + ack("T1", 1) + torn)
+    expect run_command("run acks") == CommandResult {
+      exit_code: 1,
+      stdout: "Up to date: 1 of 3 terminals.\nOutbox: 0 updates, 2 replacements.\n",
+      stderr: """
+        owed: acks:1: skipped: there's no such terminal
+        owed: acks:3: skipped: the version is far beyond any that was sent
+        owed: acks:5: skipped: must be JSON, but ends too soon
+
+        """,
+    }
+  })
+}
+
+test "a file of acknowledgments that can't be read stops the run" with scenarios {
+  with_example(() => {
+    expect run_command("run missing") == refusal("missing: no such file or folder")
+    expect read_file("outbox.jsonl") is none
+  })
+}
+
+test "an answer from before a terminal's first message doesn't confirm it" with scenarios {
+  with_example(() => {
+    run_with(ack("T1", 1))
+    run_with(ack("T1", 1))
+    expect outbox_text().contains(`"terminal":"T1","version":2,"kind":"replace"`)
   })
 }

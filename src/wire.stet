@@ -1,6 +1,7 @@
-// The lines of JSON that terminals are sent.
+// The lines of JSON that terminals are sent, and that they send back.
 import json { RawJson }
-import ./history { Message }
+import ./history { Answer, Message, Rejection }
+import ./record { Acknowledgment }
 import ./values { Settings }
 
 pub fn message_line(terminal: Str, message: Message) -> Text {
@@ -25,4 +26,22 @@ fn as_json(settings: Settings) -> Map<Text, RawJson> {
   Map.of(settings.keys().sorted(), name => {
     (name, RawJson.read_json(settings[name].json) else panic("a Value holds JSON"))
   })
+}
+
+// Other members are ignored, since whatever carries the answers may add its own.
+pub fn parse_acknowledgment(line: [u8]) -> Acknowledgment {
+  document = json.parse(line)
+  terminal = document.at("terminal").text()
+  version = document.at("version").int(min: 1)
+  answer: Answer = match document.at("result").text() {
+    "applied" => :applied
+    "wrong_base" => :wrong_base
+    "rejected" => :rejected(Rejection {
+      names: Set.of(document.at("settings").opt_list(name => name.text()) else []),
+      reason: document.at("reason").opt_text() else "",
+    })
+    else => fail document.at("result").error("must be applied, rejected or wrong_base")
+  }
+
+  Acknowledgment { terminal, version, answer }
 }
