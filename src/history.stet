@@ -68,6 +68,11 @@ pub fn History.is_in_doubt(self) -> Bool {
   @doubted_version > 0 and @doubted_version >= @confirmed_version()
 }
 
+// When the earliest message since the confirmed one was sent.
+pub fn History.waiting_since(self) -> Moment? {
+  (@awaited.map((_, message) => message.sent_at) + @refusals.map(refusal => refusal.sent_at)).min()
+}
+
 pub fn History.need(self, desired: Settings, groups: Groups) -> Need {
   if @awaited.get(@last_version) is some(latest) and @still_serves(latest, desired, groups) {
     return :answer

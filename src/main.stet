@@ -18,6 +18,7 @@ data Options {
 
 type Command =
   | run(acks: List<cli.FileOrDash>)  // read acknowledgments, and write what's owed to outbox.jsonl
+  | status                           // list the terminals that lag, and the rejected settings
   | show(terminal: Text)             // print one terminal's settings
 
 Options is cli.Cli { dir as "-d --dir DIR", command as "COMMAND" }
@@ -62,6 +63,10 @@ fn read_acknowledgments(edit record: Record, fleet: Fleet, file: cli.FileOrDash)
   skipped
 }
 
+fn status(dir: Path) {
+  io.write_stdout(reports.status(folder.load_fleet(dir), folder.load_record(dir)))
+}
+
 fn show(dir: Path, id: Str) {
   fleet = folder.load_fleet(dir)
   terminal = fleet.terminals.get(id) else fail NoSuchTerminal { id }
@@ -78,6 +83,7 @@ fn main() -> u8 {
   {
     match options.command {
       :run(ack_files) => return run(dir, ack_files)
+      :status => status(dir)
       :show(id) => show(dir, id)
     }
   } catch failure {

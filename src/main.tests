@@ -1,5 +1,7 @@
 // These tests run the real main on a simulated machine.
-import server/scenarios { CommandResult, read_file, remove_file, run_command, write_file }
+import server/scenarios {
+  CommandResult, read_file, move_clock, remove_file, run_command, write_file,
+}
 
 const example: [u8] = embed "../example/settings.json"
 
@@ -144,5 +146,48 @@ test "an answer from before a terminal's first message doesn't confirm it" with 
     run_with(ack("T1", 1))
     run_with(ack("T1", 1))
     expect outbox_text().contains(`"terminal":"T1","version":2,"kind":"replace"`)
+  })
+}
+
+// T1 rejects new presets twice, T3 has never answered, and T2 has a change that isn't sent yet.
+fn fall_behind() {
+  run_with("")
+  run_with(ack("T1", 1) + ack("T2", 1))
+  move_clock(24h)
+  edit_settings("[10, 15, 20]", "[150]")
+  run_with("")
+  move_clock(24h)
+  run_with(ack("T1", 2, "rejected", `,"settings":["tip.enabled","tip.presets"],"reason":"no"`))
+  run_with(ack("T1", 3, "rejected", `,"settings":["tip.presets"],"reason":"over\u001b 100%"`))
+  run_with(ack("T3", 2, "rejected"))
+  edit_settings(`"tip.enabled": false`, `"languages": null`)
+}
+
+test "status lists the longest wait and the most rejected setting first" with scenarios {
+  with_example(() => {
+    fall_behind()
+    expect run_command("status") == CommandResult {
+      stdout: """
+        Up to date: 0 of 3 terminals.
+
+        TERMINAL  STORE             CONFIRMED  WAITING SINCE         REFUSALS  STATE
+        T3        beanery/montreal  never      2027-03-01 09:00 UTC  1         version 3 is unanswered
+        T1        beanery/harbor    1          2027-03-02 09:00 UTC  2         version 4 is unanswered
+        T2        beanery/harbor    1          -                     0         update not sent yet
+
+        REJECTED SETTING  TIMES  TERMINALS  LATEST REASON
+        tip.presets       2      1          over� 100%
+        (not named)       1      1          -
+        tip.enabled       1      1          no
+
+        """,
+    }
+  })
+}
+
+test "status has only a line when nothing lags" with scenarios {
+  with_example(() => {
+    settle()
+    expect run_command("status") == CommandResult { stdout: "Up to date: 3 of 3 terminals.\n" }
   })
 }

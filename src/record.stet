@@ -33,6 +33,8 @@ const max_version_leap = 1_000_000
 
 pub fn Record.new() -> Record { Record {} }
 
+pub fn Record.history_of(self, id: Str) -> History { @histories.get(id) else History.new() }
+
 pub fn Record.prepare(edit self, fleet: Fleet, now: Moment) -> Outbox {
   // Sending never counts as confirmation, for any terminal.
   claim every id: Text { identical(@confirmed_by(id), (old self).confirmed_by(id)) }

@@ -1,8 +1,11 @@
 // What people read. Text from outside always goes through `format_table`, which disarms control
 // characters.
+import time
 import unicode
 import ./fleet { Fleet, Terminal }
-import ./record { Outbox }
+import ./history { History, Need }
+import ./lag { Laggard, Trouble }
+import ./record { Outbox, Record }
 
 pub fn run_summary(fleet: Fleet, outbox: Outbox) -> Text {
   updates = outbox.count((_, message) => message.update is not none)
@@ -11,6 +14,69 @@ pub fn run_summary(fleet: Fleet, outbox: Outbox) -> Text {
     (outbox.size - updates).with_noun("replacement", "replacements"),
   ]
   "{headline(fleet, outbox.size)}\nOutbox: {owed.join(", ")}.\n"
+}
+
+pub fn status(fleet: Fleet, record: Record) -> Text {
+  laggards = lag.laggards(fleet, record)
+  troubles = lag.troubles(laggards)
+  var sections: List<Text> = ["{headline(fleet, laggards.size)}\n"]
+  if not laggards.is_empty() { sections.push(laggard_table(fleet, laggards)) }
+  if not troubles.is_empty() { sections.push(trouble_table(troubles)) }
+  sections.join("\n")
+}
+
+fn laggard_table(fleet: Fleet, laggards: [Laggard]) -> Text {
+  var rows: List<List<Text>> = [
+    ["TERMINAL", "STORE", "CONFIRMED", "WAITING SINCE", "REFUSALS", "STATE"],
+  ]
+  for laggard in laggards {
+    history = laggard.history
+    rows.push([
+      laggard.id,
+      store_text(fleet.terminals[laggard.id]),
+      confirmed_text(history),
+      history.waiting_since().map(since => time_text(since)) else "-",
+      "{history.refusals.size}",
+      state_text(history, laggard.need),
+    ])
+  }
+
+  unicode.format_table(rows, [])
+}
+
+fn trouble_table(troubles: [Trouble]) -> Text {
+  var rows: List<List<Text>> = [["REJECTED SETTING", "TIMES", "TERMINALS", "LATEST REASON"]]
+  for trouble in troubles {
+    rows.push([
+      trouble.name else "(not named)",
+      "{trouble.rejections}",
+      "{trouble.terminals.size}",
+      if trouble.latest_reason.is_empty() { "-" } else { trouble.latest_reason },
+    ])
+  }
+
+  unicode.format_table(rows, [])
+}
+
+fn state_text(history: History, need: Need) -> Text {
+  match need {
+    :nothing => "up to date"
+    :answer => "version {history.last_version} is unanswered"
+    :update(_) => "update not sent yet"
+    :replacement => "replacement not sent yet"
+  }
+}
+
+fn confirmed_text(history: History) -> Text {
+  confirmed = history.confirmed else return "never"
+  if history.is_in_doubt() { "{confirmed.version} (in doubt)" } else { "{confirmed.version}" }
+}
+
+fn store_text(terminal: Terminal) -> Text { "{terminal.chain}/{terminal.store}" }
+
+fn time_text(moment: Moment) -> Text {
+  clock = time.time_of_day(moment)
+  "{time.date(moment)} {clock.hour.zero_pad(2)}:{clock.minute.zero_pad(2)} UTC"
 }
 
 fn headline(fleet: Fleet, lagging: Int) -> Text {
@@ -24,6 +90,6 @@ pub fn terminal_details(id: Str, terminal: Terminal) -> Text {
     settings.push([name, terminal.desired[name].json])
   }
 
-  summary: List<List<Text>> = [["Terminal", id], ["Store", "{terminal.chain}/{terminal.store}"]]
+  summary: List<List<Text>> = [["Terminal", id], ["Store", store_text(terminal)]]
   [summary, settings].map(rows => unicode.format_table(rows, [])).join("\n")
 }

@@ -1,0 +1,62 @@
+// Finds which terminals lag, and which settings they keep rejecting.
+import ./fleet { Fleet }
+import ./history { History, Need }
+import ./record { Record }
+
+pub data Laggard { id: Text, history: History, need: Need }
+
+// One setting's rejections. A name of none stands for those that named no setting.
+pub data Trouble {
+  name: Text?,
+  rejections: Int,
+  terminals: Set<Text>,
+  latest_reason: Text,
+  latest_sent_at: Moment,
+}
+
+// The longest wait comes first, and terminals that haven't been sent anything new come last.
+pub fn laggards(fleet: Fleet, record: Record) -> List<Laggard> {
+  var found = List<Laggard>()
+  for id, terminal in fleet.terminals {
+    history = record.history_of(id)
+    need = history.need(terminal.desired, fleet.groups)
+    if need is not :nothing { found.push(Laggard { id, history, need }) }
+  }
+
+  found.sort_by(laggard => {
+    since = laggard.history.waiting_since()
+    (since is none, since else Moment.epoch())
+  })
+
+  found
+}
+
+// The most often rejected setting comes first.
+pub fn troubles(lagging: [Laggard]) -> List<Trouble> {
+  var by_name = Map<Text?, Trouble>()
+  for laggard in lagging {
+    for refusal in laggard.history.refusals {
+      rejection = refusal.rejection else continue
+      var names: List<Text?> = rejection.names.map(name => some(name))
+      if names.is_empty() { names.push(none) }
+      for name in names {
+        edit trouble = by_name.get_or_insert(name, Trouble {
+          name,
+          rejections: 0,
+          terminals: Set(),
+          latest_reason: rejection.reason,
+          latest_sent_at: refusal.sent_at,
+        })
+
+        trouble.rejections += 1
+        trouble.terminals.add(laggard.id)
+        if refusal.sent_at >= trouble.latest_sent_at {
+          trouble.latest_reason = rejection.reason
+          trouble.latest_sent_at = refusal.sent_at
+        }
+      }
+    }
+  }
+
+  by_name.values().sorted_by(trouble => -trouble.rejections)
+}
