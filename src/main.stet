@@ -19,7 +19,7 @@ data Options {
 type Command =
   | run(acks: List<cli.FileOrDash>)  // read acknowledgments, and write what's owed to outbox.jsonl
   | status                           // list the terminals that lag, and the rejected settings
-  | show(terminal: Text)             // print one terminal's settings
+  | show(terminal: Text)             // print one terminal's settings and messages
 
 Options is cli.Cli { dir as "-d --dir DIR", command as "COMMAND" }
 
@@ -70,7 +70,8 @@ fn status(dir: Path) {
 fn show(dir: Path, id: Str) {
   fleet = folder.load_fleet(dir)
   terminal = fleet.terminals.get(id) else fail NoSuchTerminal { id }
-  io.write_stdout(reports.terminal_details(id, terminal))
+  history = folder.load_record(dir).history_of(id)
+  io.write_stdout(reports.terminal_details(id, terminal, fleet.groups, history))
 }
 
 fn error_line(message: Str) -> LogLine { "owed: {system.unquoted_line(message)}" }

@@ -38,14 +38,16 @@ test "show prints what a terminal inherits" with scenarios {
   with_example(() => {
     expect run_command("show T2") == CommandResult {
       stdout: """
-        Terminal  T2
-        Store     beanery/harbor
+        Terminal   T2
+        Store      beanery/harbor
+        Confirmed  never
+        State      replacement not sent yet
 
-        SETTING         DESIRED
-        languages       ["en"]
-        receipt.footer  "Thank you!"
-        receipt.header  "The Beanery"
-        tip.enabled     false
+        SETTING         DESIRED        CONFIRMED
+        languages       ["en"]         -
+        receipt.footer  "Thank you!"   -
+        receipt.header  "The Beanery"  -
+        tip.enabled     false          -
 
         """,
     }
@@ -189,5 +191,35 @@ test "status has only a line when nothing lags" with scenarios {
   with_example(() => {
     settle()
     expect run_command("status") == CommandResult { stdout: "Up to date: 3 of 3 terminals.\n" }
+  })
+}
+
+test "show compares what's desired with what's confirmed, and lists the messages" with scenarios {
+  with_example(() => {
+    fall_behind()
+    edit_settings(`"receipt.header": "The Beanery",`, "")
+    run_with(ack("T1", 4, "wrong_base"))
+    expect run_command("show T1") == CommandResult {
+      stdout: """
+        Terminal   T1
+        Store      beanery/harbor
+        Confirmed  1 (in doubt)
+        State      version 5 is unanswered
+
+        SETTING         DESIRED       CONFIRMED
+        languages       ["en"]        (same)
+        receipt.footer  "Thank you!"  (same)
+        receipt.header  -             "The Beanery"
+        tip.enabled     true          (same)
+        tip.presets     [150]         [10,15,20]
+
+        VERSION  SENT                  ANSWER
+        2        2027-03-02 09:00 UTC  rejected tip.enabled, tip.presets: no
+        3        2027-03-03 09:00 UTC  rejected tip.presets: over� 100%
+        4        2027-03-03 09:00 UTC  not at the update's base
+        5        2027-03-03 09:00 UTC  none yet (replacement)
+
+        """,
+    }
   })
 }

@@ -3,9 +3,10 @@
 import time
 import unicode
 import ./fleet { Fleet, Terminal }
-import ./history { History, Need }
+import ./history { History, Need, Refusal }
 import ./lag { Laggard, Trouble }
 import ./record { Outbox, Record }
+import ./values { Groups, Settings }
 
 pub fn run_summary(fleet: Fleet, outbox: Outbox) -> Text {
   updates = outbox.count((_, message) => message.update is not none)
@@ -84,12 +85,56 @@ fn headline(fleet: Fleet, lagging: Int) -> Text {
   "Up to date: {(total - lagging).with_commas()} of {total.with_noun("terminal", "terminals")}."
 }
 
-pub fn terminal_details(id: Str, terminal: Terminal) -> Text {
-  var settings: List<List<Text>> = [["SETTING", "DESIRED"]]
-  for name in terminal.desired.keys().sorted() {
-    settings.push([name, terminal.desired[name].json])
+pub fn terminal_details(id: Str, terminal: Terminal, groups: Groups, history: History) -> Text {
+  summary: List<List<Text>> = [
+    ["Terminal", id],
+    ["Store", store_text(terminal)],
+    ["Confirmed", confirmed_text(history)],
+    ["State", state_text(history, history.need(terminal.desired, groups))],
+  ]
+  var sections = List<Text>()
+  sections.push(unicode.format_table(summary, []))
+  sections.push(settings_table(terminal.desired, history.confirmed?.settings else Settings()))
+  if history.waiting_since() is not none { sections.push(message_table(history)) }
+  sections.join("\n")
+}
+
+fn settings_table(desired: Settings, confirmed: Settings) -> Text {
+  var rows: List<List<Text>> = [["SETTING", "DESIRED", "CONFIRMED"]]
+  for name in Set.of(desired.keys() + confirmed.keys()).keys().sorted() {
+    held: Text = if confirmed.get(name) == desired.get(name) {
+      "(same)"
+    } else {
+      confirmed.get(name)?.json else "-"
+    }
+
+    rows.push([name, desired.get(name)?.json else "-", held])
   }
 
-  summary: List<List<Text>> = [["Terminal", id], ["Store", store_text(terminal)]]
-  [summary, settings].map(rows => unicode.format_table(rows, [])).join("\n")
+  unicode.format_table(rows, [])
+}
+
+// Lists the messages since the confirmed one.
+fn message_table(history: History) -> Text {
+  var messages: List<(Int, Moment, Text)> =
+    history.refusals.map(refusal => { (refusal.version, refusal.sent_at, refusal_text(refusal)) })
+  for version, message in history.awaited {
+    kind = if message.update is none { "replacement" } else { "update" }
+    messages.push((version, message.sent_at, "none yet ({kind})"))
+  }
+
+  var rows: List<List<Text>> = [["VERSION", "SENT", "ANSWER"]]
+  for (version, sent_at, answer) in messages.sorted_by(message => message.0) {
+    rows.push(["{version}", time_text(sent_at), answer])
+  }
+
+  unicode.format_table(rows, [])
+}
+
+fn refusal_text(refusal: Refusal) -> Text {
+  rejection = refusal.rejection else return "not at the update's base"
+  var text = "rejected"
+  if not rejection.names.is_empty() { text += " {rejection.names.keys().join(", ")}" }
+  if not rejection.reason.is_empty() { text += ": {rejection.reason}" }
+  text
 }
