@@ -157,6 +157,13 @@ pub fn History.prepare(edit self, desired: Settings, groups: Groups, now: Moment
   message
 }
 
+// Stops relying on anything sent so far, as when the terminal has been reset or swapped.
+pub fn History.doubt(edit self) {
+  claim identical(self, History { ..old self, doubted_version: @last_version })
+
+  @doubted_version = @last_version
+}
+
 // Takes the terminal's word about one version. Answers may come late, twice or in any order.
 pub fn History.acknowledge(edit self, version: Version, answer: Answer) {
   // Just one thing confirms settings: hearing that the message that had them was applied.

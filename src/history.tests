@@ -124,3 +124,11 @@ test "a version that was never sent confirms nothing, now or later" {
   expect history.confirmed_version() == 1
   expect history.offer(1) == "3 replaces all"
 }
+
+test "an answer to a message from before the doubt doesn't end it" {
+  var history = settled()
+  _ = history.offer(2)
+  history.doubt()
+  history.acknowledge(2, :applied)
+  expect history.offer(2) == "3 replaces all"
+}

@@ -20,6 +20,9 @@ type Command =
   | run(acks: List<cli.FileOrDash>)  // read acknowledgments, and write what's owed to outbox.jsonl
   | status                           // list the terminals that lag, and the rejected settings
   | show(terminal: Text)             // print one terminal's settings and messages
+  | resend(terminals: Ids)           // have the next run replace all of these terminals' settings
+
+type Ids = List<Text> where it.size > 0
 
 Options is cli.Cli { dir as "-d --dir DIR", command as "COMMAND" }
 
@@ -63,6 +66,21 @@ fn read_acknowledgments(edit record: Record, fleet: Fleet, file: cli.FileOrDash)
   skipped
 }
 
+fn resend(dir: Path, ids: [Text]) {
+  _lock = folder.lock(dir)
+  fleet = folder.load_fleet(dir)
+  var record = folder.load_record(dir)
+  for id in ids {
+    if not fleet.terminals.has(id) { fail NoSuchTerminal { id } }
+    record.doubt(id)
+  }
+
+  folder.save_record(dir, record)
+  io.write_stdout(
+    "The next run sends {Set.of(ids).size.with_noun("replacement", "replacements")}.\n"
+  )
+}
+
 fn status(dir: Path) {
   io.write_stdout(reports.status(folder.load_fleet(dir), folder.load_record(dir)))
 }
@@ -85,6 +103,7 @@ fn main() -> u8 {
     match options.command {
       :run(ack_files) => return run(dir, ack_files)
       :status => status(dir)
+      :resend(ids) => resend(dir, ids)
       :show(id) => show(dir, id)
     }
   } catch failure {

@@ -223,3 +223,17 @@ test "show compares what's desired with what's confirmed, and lists the messages
     }
   })
 }
+
+test "resend gets a replacement to a terminal, whatever it confirmed before" with scenarios {
+  with_example(() => {
+    settle()
+    expect run_command("resend T2 T9") == refusal("settings.json has no terminal T9")
+    expect run_command("resend T1")
+      == CommandResult { stdout: "The next run sends 1 replacement.\n" }
+    run_with(ack("T1", 1))
+    [line] = outbox_text().lines() else panic("one message is owed")
+    expect line.starts_with(`{"terminal":"T1","version":2,"kind":"replace"`)
+    run_with(ack("T1", 2))
+    expect outbox_text() == ""
+  })
+}

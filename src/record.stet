@@ -93,3 +93,8 @@ pub fn Record.acknowledge(edit self, fleet: Fleet, ack: Acknowledgment) {
   if ack.version - history.last_version > max_version_leap { fail Stray.absurd_version }
   history.acknowledge(ack.version, ack.answer)
 }
+
+// A terminal with no history is owed a replacement already.
+pub fn Record.doubt(edit self, id: Text) {
+  if edit @histories.get(id) is some(history) { history.doubt() }
+}
