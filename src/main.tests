@@ -1,6 +1,7 @@
 // These tests run the real main on a simulated machine.
 import server/scenarios {
-  CommandResult, read_file, move_clock, remove_file, run_command, write_file,
+  CommandResult, check_all_or_nothing, check_concurrent, read_file, move_clock, remove_file,
+  run_command, write_file,
 }
 
 const example: [u8] = embed "../example/settings.json"
@@ -235,5 +236,39 @@ test "resend gets a replacement to a terminal, whatever it confirmed before" wit
     expect line.starts_with(`{"terminal":"T1","version":2,"kind":"replace"`)
     run_with(ack("T1", 2))
     expect outbox_text() == ""
+  })
+}
+
+// Leaves answers in two files, which confirm T1 and call for a new replacement to T2 and a new
+// update to T3. Those two are waiting already, so `status` doesn't depend on when the next run
+// happens.
+fn leave_work() {
+  run_with("")
+  edit_settings("Merci !", "Merci bien !")
+  run_with(ack("T3", 1))
+  write_file("first", ack("T1", 1) + ack("T3", 2, "rejected"))
+  write_file("second", ack("T2", 1, "rejected"))
+}
+
+table Concurrent | arguments: Str {
+  first          | "run first"
+  second         | "run second"
+  resend         | "resend T1"
+  status         | "status"
+}
+
+test "two commands at once act as if one ran after the other" with scenarios {
+  with_example(() => {
+    leave_work()
+    check_concurrent(each(Concurrent.all).arguments, each(Concurrent.all).arguments, reads: [
+      "status",
+    ])
+  })
+}
+
+test "whatever fails, the record is the old one or the new one" with scenarios {
+  with_example(() => {
+    leave_work()
+    check_all_or_nothing(each("run first second", "resend T1"), reads: ["status", "show T1"])
   })
 }
