@@ -1,7 +1,25 @@
 #!/bin/sh
-# Tests the built program, $PROGRAM, on real files. It runs in an empty folder.
+# Tests the built program, $PROGRAM, on real files and pipes. It runs in an empty folder.
 set -eu
 
 mkdir shop
 cp "$(dirname "$0")/../example/settings.json" shop
 "$PROGRAM" --dir shop show T3 | grep -qF '"Merci !"'
+"$PROGRAM" --dir shop run
+
+# Three runs at once each bring one terminal's answer, and none is lost.
+pids=
+for terminal in T1 T2 T3; do
+  echo "{\"terminal\":\"$terminal\",\"version\":1,\"result\":\"applied\"}" |
+    "$PROGRAM" --dir shop run - &
+  pids="$pids $!"
+done
+for pid in $pids; do wait "$pid"; done
+[ "$("$PROGRAM" --dir shop status)" = "Up to date: 3 of 3 terminals." ]
+[ ! -s shop/outbox.jsonl ]
+
+# A mistyped folder is an error, and isn't created.
+code=0
+"$PROGRAM" --dir shpo run || code=$?
+[ "$code" = 2 ]
+[ ! -e shpo ]

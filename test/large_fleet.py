@@ -1,0 +1,63 @@
+#!/usr/bin/env python3
+# Takes a fleet of 100,000 terminals through a first run, a chain-wide change and a rejection.
+import json
+import os
+import subprocess
+import time
+
+STORES, TERMINALS_PER_STORE = 10_000, 10
+COUNT = STORES * TERMINALS_PER_STORE
+
+
+def owed(*args):
+    started = time.monotonic()
+    output = subprocess.run([os.environ["PROGRAM"], *args], check=True, stdout=subprocess.PIPE).stdout
+    print(f"{' '.join(args)}: {time.monotonic() - started:.1f} s")
+    return output.decode()
+
+
+def write_settings(presets):
+    settings = {f"receipt.line{n}": f"Line {n} of the receipt" for n in range(16)}
+    settings |= {"tip.enabled": True, "tip.presets": presets, "languages": ["en", "fr"]}
+    stores = {
+        f"S{store}": {
+            "settings": {"receipt.line0": f"Store {store}"},
+            "terminals": {f"T{store}-{n}": {} for n in range(TERMINALS_PER_STORE)},
+        }
+        for store in range(STORES)
+    }
+    with open("settings.json", "w") as file:
+        json.dump({
+            "names": list(settings),
+            "groups": {"tipping": ["tip.enabled", "tip.presets"]},
+            "chains": {"C": {"settings": settings, "stores": stores}},
+        }, file)
+
+
+def outbox():
+    with open("outbox.jsonl") as file:
+        yield from map(json.loads, file)
+
+
+def answer_all(**answer):
+    with open("acks.jsonl", "a") as file:
+        for message in outbox():
+            print(json.dumps({"terminal": message["terminal"], "version": message["version"], **answer}), file=file)
+
+
+write_settings([10, 15])
+assert f"0 updates, {COUNT:,} replacements" in owed("run")
+
+answer_all(result="applied")
+write_settings([150])
+assert f"{COUNT:,} updates, 0 replacements" in owed("run", "acks.jsonl")
+assert all(message["set"] == {"tip.enabled": True, "tip.presets": [150]} for message in outbox())
+
+answer_all(result="rejected", settings=["tip.presets"], reason="too high")
+owed("run", "acks.jsonl")
+assert owed("status").splitlines()[-1].split() == ["tip.presets", str(COUNT), str(COUNT), "too", "high"]
+assert "rejected tip.presets: too high" in owed("show", "T0-0")
+
+owed("resend", "T0-0")
+answer_all(result="applied")
+assert "0 updates, 1 replacement." in owed("run", "acks.jsonl")
