@@ -173,6 +173,9 @@ pub fn History.acknowledge(edit self, version: Version, answer: Answer) {
     identical(@confirmed, old @confirmed)
   }
 
+  // No answer rewrites what a message on record said.
+  claim every sent, message in @awaited { identical((old @awaited).get(sent), some(message)) }
+
   // An answer about an earlier version than the confirmed one changes nothing.
   claim if version < (old self).confirmed_version() { identical(self, old self) }
 

@@ -30,9 +30,11 @@ data NoSuchTerminal { id: Text }
 
 // No message goes out before it's on record. If a run stops in between, the next writes the outbox.
 claim before folder.save_outbox(_, outbox) {
-  last Record.prepare returned prepared
-    and identical(prepared, outbox)
-    and folder.save_record returned _
+  last Record.prepare returned prepared and identical(prepared, outbox)
+}
+
+claim before folder.save_outbox(_, outbox) {
+  last folder.save_record(_, saved) returned _ and saved.awaits(outbox)
 }
 
 fn run(dir: Path, ack_files: [cli.FileOrDash]) -> u8 {

@@ -45,6 +45,7 @@ pub fn Record.prepare(edit self, fleet: Fleet, now: Moment) -> Outbox {
   }
 
   claim every id, _ in result { fleet.terminals.has(id) }
+  claim @awaits(result)
 
   var outbox = Outbox()
   for id, terminal in fleet.terminals {
@@ -52,6 +53,7 @@ pub fn Record.prepare(edit self, fleet: Fleet, now: Moment) -> Outbox {
       identical(@confirmed_by(known), (old self).confirmed_by(known))
     }
 
+    invariant @awaits(outbox)
     invariant every done, _ in outbox { fleet.terminals.has(done) and not _rest.has(done) }
     invariant every done, served in fleet.terminals {
       _rest.has(done)
@@ -66,6 +68,12 @@ pub fn Record.prepare(edit self, fleet: Fleet, now: Moment) -> Outbox {
   }
 
   outbox
+}
+
+pub spec fn Record.awaits(self, outbox: Outbox) -> Bool {
+  every id, message in outbox {
+    @histories.has(id) and identical(@histories[id].awaited.get(message.version), some(message))
+  }
 }
 
 spec fn Record.confirmed_by(self, id: Text) -> Confirmed? {
