@@ -95,6 +95,10 @@ pub fn Record.acknowledge(edit self, fleet: Fleet, ack: Acknowledgment) {
     id == ack.terminal or identical(@histories.get(id), (old @histories).get(id))
   }
 
+  // Nothing is confirmed but the version that the terminal says it applied.
+  claim identical(@confirmed_by(ack.terminal), (old self).confirmed_by(ack.terminal))
+    or (ack.answer is :applied and @confirmed_by(ack.terminal)?.version == ack.version)
+
   id = ack.terminal
   if not (@histories.has(id) or fleet.terminals.has(id)) { fail Stray.unknown_terminal }
   edit history = @histories.get_or_insert(id, History.new())
