@@ -9,6 +9,10 @@
   takes it or the vendor changes it.
 - **Who delivers the messages?** Something else does. This program can't tell whether a message has
   been picked up, so it counts as sent from the moment that it's recorded.
+- **Will record.bin ever be restored from a backup?** An answer names only a version, so rule 7 holds
+  only for versions that the record knows of. After a restore, give the first run every answer since
+  the backup, and those versions are skipped. One that was sent and not yet answered could still be
+  used again. Ruling that out would need terminals to echo a checksum of their settings.
 
 ## Rules that must always hold
 1. A terminal's desired settings are its own, then its store's, then its chain's.
@@ -19,3 +23,22 @@
 5. A late or repeated acknowledgment never moves the record backward.
 6. Settings declared as a group always travel together.
 7. No message goes out before it's on record, and no version number is used for two messages.
+
+## Other rules that a user would notice
+- A terminal's condition is known if it has confirmed a version, has refused every message since, and
+  isn't in doubt. So a second change before an answer is a replacement, even if it undoes the first.
+- A terminal is in doubt after `wrong_base`, `resend`, an answer about a version that was never sent,
+  or `applied` for one that it had refused. That ends when it confirms a message that's newer than that.
+- A refused message is tried again under a new version, once for each refusal, and with no limit.
+- A rejection counts once for each message. `status` counts those since a terminal's confirmed version,
+  and drops them if the vendor goes back to the confirmed settings.
+- `status` and `show` compare the record with settings.json as it is now, even if no run has seen it.
+- A line of acknowledgments is skipped, with a warning at each run that reads it, if it can't be
+  understood, names an unknown terminal, or has a version over a million beyond the terminal's last.
+- Any mistake in settings.json stops the command, including a setting that isn't in `names` or is in two
+  groups, and a terminal id that's in two stores.
+- Settings are inherited one by one, even in a group, and a list or an object is replaced whole.
+- Values are compared and sent in one spelling, so `12.50` is `12.5`, and an object's members are sorted.
+- A terminal that's taken out of settings.json gets no messages, but keeps its history for its return.
+- A run waits for another that's under way. It refuses to start if record.bin is damaged, or is missing
+  while outbox.jsonl is there. To start afresh, remove both, and give the first run all the old answers.
