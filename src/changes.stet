@@ -29,16 +29,19 @@ pub spec fn keeps_groups_whole(
   }
 }
 
-pub fn between(start: Settings, desired: Settings, groups: Groups) -> Changes {
-  claim leads_to(start, result, desired)
-  claim keeps_groups_whole(start, result, desired, groups)
-
-  // The update is small: a setting is in it only if it has changed, or another in its group has.
-  claim every name, _ in result {
+// A setting is in `changes` only if it has changed, or another in its group has.
+pub spec fn is_small(start: Settings, changes: Changes, desired: Settings, groups: Groups) -> Bool {
+  every name, _ in changes {
     start.get(name) != desired.get(name) or any other, group in groups {
       groups.get(name) == group and start.get(other) != desired.get(other)
     }
   }
+}
+
+pub fn between(start: Settings, desired: Settings, groups: Groups) -> Changes {
+  claim leads_to(start, result, desired)
+  claim keeps_groups_whole(start, result, desired, groups)
+  claim is_small(start, result, desired, groups)
 
   touched = changed_groups(start, desired, groups)
   var changes = Changes()

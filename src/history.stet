@@ -1,6 +1,7 @@
 // What one terminal was sent and what it has confirmed, and so what it's still owed.
 import bytes { Bytes }
-import ./changes { Changes, keeps_groups_whole, leads_to }
+import ./changes { Changes }
+import ./rules
 import ./values { Groups, Settings }
 
 // Each terminal's messages are numbered from 1. Version 0 is whatever it held before the first.
@@ -101,45 +102,9 @@ fn update_from(confirmed: Confirmed, desired: Settings, groups: Groups) -> Updat
 
 // Returns the message that the terminal is owed, and records it as sent if it's a new one.
 pub fn History.prepare(edit self, desired: Settings, groups: Groups, now: Moment) -> Message? {
-  // Sending never counts as confirmation.
-  claim identical(@confirmed, old @confirmed)
-
-  // The message is on record, and either was so already or has a number that was never used.
-  claim if result is some(message) {
-    message.settings == desired
-      and identical(@awaited.get(message.version), result)
-      and (message.version > old @last_version
-        or identical((old @awaited).get(message.version), result))
-  }
-
-  claim every version, message in old @awaited { identical(@awaited[version], message) }
-
-  // An update starts from what was confirmed, and gives exactly the desired settings.
-  claim if result is some(message) and message.update is some(update) {
-    @confirmed is some(start)
-      and update.base == start.version
-      and leads_to(start.settings, update.changes, desired)
-      and keeps_groups_whole(start.settings, update.changes, desired, groups)
-  }
-
-  // A terminal gets nothing only if it has confirmed what's desired.
-  claim if result is none { @confirmed is some(held) and held.settings == desired }
-
-  // It gets less than a replacement only if it can't be at any version but the confirmed one.
-  claim if result is not some(Message { update: none, .. }) {
-    @doubted_version < @confirmed_version() and every version: Int {
-      if @allows_for(version) {
-        version == @confirmed_version() or version == result?.version
-      }
-    }
-  }
-
-  // A terminal whose condition is known is never sent more than it needs.
-  claim if old @confirmed is some(held)
-      and held.version > old @doubted_version
-      and (old @awaited).is_empty() {
-    if held.settings == desired { result is none } else { result?.update is not none }
-  }
+  claim rules.is_served(self, result, desired, groups)
+  claim rules.is_no_more_than_needed(old self, result, desired)
+  claim rules.only_records(old self, self, result)
 
   update: Update? = match @need(desired, groups) {
     :nothing => {

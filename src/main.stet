@@ -37,6 +37,13 @@ claim before folder.save_outbox(_, outbox) {
   last folder.save_record(_, saved) returned _ and saved.awaits(outbox)
 }
 
+// The outbox is right for the settings that were read, going by the record that was saved.
+claim before folder.save_outbox(_, outbox) {
+  last folder.load_fleet returned fleet
+    and last folder.save_record(_, saved) returned _
+    and saved.serves(fleet, outbox)
+}
+
 fn run(dir: Path, ack_files: [cli.FileOrDash]) -> u8 {
   _lock = folder.lock(dir)
   fleet = folder.load_fleet(dir)

@@ -119,6 +119,21 @@ test "a change goes to the terminals that inherit it, with its group" with scena
   })
 }
 
+test "a change that's undone before its answer is followed by a replacement" with scenarios {
+  with_example(() => {
+    settle()
+    edit_settings("Merci !", "Merci bien !")
+    run_with("")
+    edit_settings("Merci bien !", "Merci !")
+    run_with("")
+    expect outbox_text().lines() == [
+      `{"terminal":"T3","version":3,"kind":"replace","settings":{"languages":["fr","en"],`
+        + `"receipt.footer":"Merci !","receipt.header":"The Beanery","tip.enabled":true,`
+        + `"tip.presets":[10,15,20]}}`,
+    ]
+  })
+}
+
 test "a bad line is reported and skipped, and the rest count" with scenarios {
   with_example(() => {
     run_with("")

@@ -1,9 +1,8 @@
 // The saved record of every terminal's messages.
 import bytes { Bytes }
-import ./changes { keeps_groups_whole, leads_to }
 import ./fleet { Fleet }
 import ./history { Answer, Confirmed, History, Message, Version }
-import ./values { Groups, Settings }
+import ./rules
 
 // A terminal that leaves the fleet keeps its history, so that its versions aren't used again.
 pub type Record { pub readonly histories: Map<Text, History> = Map() }
@@ -39,13 +38,15 @@ pub fn Record.prepare(edit self, fleet: Fleet, now: Moment) -> Outbox {
   // Sending never counts as confirmation, for any terminal.
   claim every id: Text { identical(@confirmed_by(id), (old self).confirmed_by(id)) }
 
-  // Each terminal is sent its own desired settings, unless it has confirmed them.
+  claim @serves(fleet, result)
+  claim @awaits(result)
   claim every id, terminal in fleet.terminals {
-    @histories.has(id) and is_served(@histories[id], result.get(id), terminal.desired, fleet.groups)
+    rules.is_no_more_than_needed((old self).history_of(id), result.get(id), terminal.desired)
   }
 
-  claim every id, _ in result { fleet.terminals.has(id) }
-  claim @awaits(result)
+  claim every id: Text {
+    rules.only_records((old self).history_of(id), @history_of(id), result.get(id))
+  }
 
   var outbox = Outbox()
   for id, terminal in fleet.terminals {
@@ -54,11 +55,19 @@ pub fn Record.prepare(edit self, fleet: Fleet, now: Moment) -> Outbox {
     }
 
     invariant @awaits(outbox)
-    invariant every done, _ in outbox { fleet.terminals.has(done) and not _rest.has(done) }
-    invariant every done, served in fleet.terminals {
-      _rest.has(done)
-        or (@histories.has(done)
-          and is_served(@histories[done], outbox.get(done), served.desired, fleet.groups))
+    invariant every other: Text {
+      if fleet.terminals.has(other) and not _rest.has(other) {
+        desired = fleet.terminals[other].desired
+        rules.is_served(@history_of(other), outbox.get(other), desired, fleet.groups)
+          and rules.is_no_more_than_needed((old self).history_of(other), outbox.get(other), desired)
+          and rules.only_records(
+            (old self).history_of(other),
+            @history_of(other),
+            outbox.get(other),
+          )
+      } else {
+        not outbox.has(other) and identical(@histories.get(other), (old @histories).get(other))
+      }
     }
 
     edit history = @histories.get_or_insert(id, History.new())
@@ -70,6 +79,14 @@ pub fn Record.prepare(edit self, fleet: Fleet, now: Moment) -> Outbox {
   outbox
 }
 
+// Each terminal in the fleet has the right message in the outbox, or rightly none, and no other
+// has.
+pub spec fn Record.serves(self, fleet: Fleet, outbox: Outbox) -> Bool {
+  (every id, _ in outbox { fleet.terminals.has(id) }) and every id, terminal in fleet.terminals {
+    rules.is_served(@history_of(id), outbox.get(id), terminal.desired, fleet.groups)
+  }
+}
+
 pub spec fn Record.awaits(self, outbox: Outbox) -> Bool {
   every id, message in outbox {
     @histories.has(id) and identical(@histories[id].awaited.get(message.version), some(message))
@@ -78,15 +95,6 @@ pub spec fn Record.awaits(self, outbox: Outbox) -> Bool {
 
 spec fn Record.confirmed_by(self, id: Text) -> Confirmed? {
   if @histories.has(id) { @histories[id].confirmed } else { none }
-}
-
-spec fn is_served(history: History, owed: Message?, desired: Settings, groups: Groups) -> Bool {
-  message = owed else return history.confirmed is some(held) and held.settings == desired
-  update = message.update else return message.settings == desired
-  history.confirmed is some(start)
-    and update.base == start.version
-    and leads_to(start.settings, update.changes, desired)
-    and keeps_groups_whole(start.settings, update.changes, desired, groups)
 }
 
 pub fn Record.acknowledge(edit self, fleet: Fleet, ack: Acknowledgment) {
