@@ -131,29 +131,8 @@ pub fn History.doubt(edit self) {
 
 // Takes the terminal's word about one version. Answers may come late, twice or in any order.
 pub fn History.acknowledge(edit self, version: Version, answer: Answer) {
-  // Just one thing confirms settings: hearing that the message that had them was applied.
-  claim if answer is :applied and (old @awaited).get(version) is some(message) {
-    @confirmed is some(now) and now.version == version and identical(now.settings, message.settings)
-  } else {
-    identical(@confirmed, old @confirmed)
-  }
-
-  // No answer rewrites what a message on record said.
-  claim every sent, message in @awaited { identical((old @awaited).get(sent), some(message)) }
-
-  // An answer about an earlier version than the confirmed one changes nothing.
-  claim if version < (old self).confirmed_version() { identical(self, old self) }
-
-  // No answer that's true, however late, makes the record rule out where the terminal really is.
-  claim every real: Int {
-    if (old self).allows_for(real)
-        and if answer is :applied { version <= real } else { version != real } {
-      @allows_for(real)
-    }
-  }
-
-  // A version that we hear of is never given to a later message, which that answer would confirm.
-  claim @last_version >= version
+  claim rules.takes_answer(old self, self, version, answer)
+  claim rules.keeps_track(old self, self, version, answer)
 
   if version < @confirmed_version() { return }
   if version > @last_version {

@@ -94,6 +94,17 @@ test "a terminal that leaves the fleet gets nothing, and keeps its numbering" wi
   })
 }
 
+test "a terminal's answer counts while it's out of the fleet" with scenarios {
+  with_example(() => {
+    run_with("")
+    edit_settings(`"T3": {}`, `"T4": {}`)
+    run_with(ack("T3", 1))
+    edit_settings(`"T4": {}`, `"T3": {}`)
+    run_with(ack("T1", 1) + ack("T2", 1))
+    expect outbox_text() == ""
+  })
+}
+
 test "a damaged or lost record stops the run" with scenarios {
   with_example(() => {
     expect run_command("run").exit_code == 0

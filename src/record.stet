@@ -107,6 +107,18 @@ pub fn Record.acknowledge(edit self, fleet: Fleet, ack: Acknowledgment) {
   claim identical(@confirmed_by(ack.terminal), (old self).confirmed_by(ack.terminal))
     or (ack.answer is :applied and @confirmed_by(ack.terminal)?.version == ack.version)
 
+  // The answer of any terminal that's known is taken in, even while it's out of the fleet.
+  claim fails Stray.unknown_terminal
+    == not ((old @histories).has(ack.terminal) or fleet.terminals.has(ack.terminal))
+
+  claim if succeeds {
+    was = (old self).history_of(ack.terminal)
+    rules.takes_answer(was, @history_of(ack.terminal), ack.version, ack.answer)
+      and rules.keeps_track(was, @history_of(ack.terminal), ack.version, ack.answer)
+  } else {
+    identical(@history_of(ack.terminal), (old self).history_of(ack.terminal))
+  }
+
   id = ack.terminal
   if not (@histories.has(id) or fleet.terminals.has(id)) { fail Stray.unknown_terminal }
   edit history = @histories.get_or_insert(id, History.new())
@@ -116,5 +128,10 @@ pub fn Record.acknowledge(edit self, fleet: Fleet, ack: Acknowledgment) {
 
 // A terminal with no history is owed a replacement already.
 pub fn Record.doubt(edit self, id: Text) {
+  claim rules.doubts_all((old self).history_of(id), @history_of(id))
+  claim every other: Text {
+    other == id or identical(@histories.get(other), (old @histories).get(other))
+  }
+
   if edit @histories.get(id) is some(history) { history.doubt() }
 }

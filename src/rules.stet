@@ -1,7 +1,7 @@
 // The rules in NOTES.md, in the terms that claims use. History, Record and main claim the same
 // ones, so that no layer can undo what the one below it has proved. None of this is ever run.
 import ./changes { is_small, keeps_groups_whole, leads_to }
-import ./history { History, Message }
+import ./history { Answer, History, Message }
 import ./values { Groups, Settings }
 
 // `owed` is the right message for a terminal with this history, or it's right that there is none.
@@ -58,4 +58,81 @@ pub spec fn only_records(was: History, now: History, owed: Message?) -> Bool {
         identical(now.awaited.get(version), was.awaited.get(version))
       }
     }
+}
+
+// All that an answer about this version does to a history.
+pub spec fn takes_answer(was: History, now: History, version: Int, answer: Answer) -> Bool {
+  // An answer about an earlier version than the confirmed one changes nothing.
+  if version < was.confirmed_version() { return identical(now, was) }
+
+  // A version that we hear of is never given to a later message, which that answer would confirm.
+  now.last_version == max(was.last_version, version)
+    and confirms_only_what_was_applied(was, now, version, answer)
+    and settles_only_what_was_answered(was, now, version, answer)
+    and now.doubted_version
+      == if casts_doubt(was, version, answer) {
+        max(was.doubted_version, version)
+      } else {
+        was.doubted_version
+      }
+}
+
+// Just one thing confirms settings: hearing that the message that had them was applied.
+spec fn confirms_only_what_was_applied(
+  was: History,
+  now: History,
+  version: Int,
+  answer: Answer,
+) -> Bool {
+  if answer is :applied and was.awaited.has(version) {
+    now.confirmed is some(held)
+      and held.version == version
+      and identical(held.settings, was.awaited[version].settings)
+  } else {
+    identical(now.confirmed, was.confirmed)
+  }
+}
+
+// An answer ends the wait for its own message, and `applied` for all earlier ones too. The others
+// stay on record as they were sent.
+spec fn settles_only_what_was_answered(
+  was: History,
+  now: History,
+  version: Int,
+  answer: Answer,
+) -> Bool {
+  every sent: Int {
+    if was.awaited.has(version) and (sent == version or (answer is :applied and sent < version)) {
+      not now.awaited.has(sent)
+    } else {
+      identical(now.awaited.get(sent), was.awaited.get(sent))
+    }
+  }
+}
+
+// Whether the answer shows that the terminal may not be where the record has it.
+spec fn casts_doubt(was: History, version: Int, answer: Answer) -> Bool {
+  version > was.last_version or match answer {
+    :applied => version > was.confirmed_version() and not was.awaited.has(version)
+    :rejected(_) => false
+    :wrong_base => true
+  }
+}
+
+// No answer that's true, however late, makes the record rule out where the terminal really is.
+pub spec fn keeps_track(was: History, now: History, version: Int, answer: Answer) -> Bool {
+  every real: Int {
+    if was.allows_for(real) and if answer is :applied { version <= real } else { version != real } {
+      now.allows_for(real)
+    }
+  }
+}
+
+// All that was sent so far is in doubt, and nothing else has changed.
+pub spec fn doubts_all(was: History, now: History) -> Bool {
+  now.doubted_version == was.last_version
+    and now.last_version == was.last_version
+    and identical(now.confirmed, was.confirmed)
+    and identical(now.awaited, was.awaited)
+    and identical(now.refusals, was.refusals)
 }
