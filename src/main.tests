@@ -163,6 +163,32 @@ test "a bad line is reported and skipped, and the rest count" with scenarios {
   })
 }
 
+test "an answer may be a million versions beyond the last, and no more" with scenarios {
+  with_example(() => {
+    run_with("")
+    expect run_command("run -", input: ack("T1", 1_000_001) + ack("T2", 1_000_002))
+      == CommandResult {
+        exit_code: 1,
+        stdout: "Up to date: 0 of 3 terminals.\nOutbox: 0 updates, 3 replacements.\n",
+        stderr: "owed: -:2: skipped: the version is far beyond any that was sent\n",
+      }
+
+    expect outbox_text().contains(`"terminal":"T1","version":1000002,"kind":"replace"`)
+    expect outbox_text().contains(`"terminal":"T2","version":1,"kind":"replace"`)
+
+    // The limit moves with the terminal's last version.
+    run_with(ack("T1", 2_000_002))
+    expect outbox_text().contains(`"terminal":"T1","version":2000003,"kind":"replace"`)
+  })
+}
+
+test "starting afresh with all the old answers uses no version again" with scenarios {
+  with_example(() => {
+    run_with(ack("T1", 7) + ack("T1", 40, "rejected") + ack("T1", 39))
+    expect outbox_text().contains(`"terminal":"T1","version":41,"kind":"replace"`)
+  })
+}
+
 test "a file of acknowledgments that can't be read stops the run" with scenarios {
   with_example(() => {
     expect run_command("run missing") == refusal("missing: no such file or folder")

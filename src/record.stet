@@ -111,6 +111,11 @@ pub fn Record.acknowledge(edit self, fleet: Fleet, ack: Acknowledgment) {
   claim fails Stray.unknown_terminal
     == not ((old @histories).has(ack.terminal) or fleet.terminals.has(ack.terminal))
 
+  // The limit is written out, so that a slip in the code's constant can't move it.
+  claim succeeds
+    == (((old @histories).has(ack.terminal) or fleet.terminals.has(ack.terminal))
+      and ack.version <= (old self).history_of(ack.terminal).last_version + 1_000_000)
+
   claim if succeeds {
     was = (old self).history_of(ack.terminal)
     rules.takes_answer(was, @history_of(ack.terminal), ack.version, ack.answer)
