@@ -28,6 +28,16 @@ Options is cli.Cli { dir as "-d --dir DIR", command as "COMMAND" }
 
 data NoSuchTerminal { id: Text }
 
+// Whatever a command saves grew from the record that it loaded.
+claim before folder.save_record(_, saved) {
+  last folder.load_record returned loaded and saved.grew_from(loaded)
+}
+
+// The record takes in no answer but one that was just read, so sending can't confirm anything.
+claim before Record.acknowledge(_, _, ack) {
+  last wire.parse_acknowledgment returned parsed and identical(parsed, ack)
+}
+
 // No message goes out before it's on record. If a run stops in between, the next writes the outbox.
 claim before folder.save_outbox(_, outbox) {
   last Record.prepare returned prepared and identical(prepared, outbox)
@@ -48,8 +58,14 @@ fn run(dir: Path, ack_files: [cli.FileOrDash]) -> u8 {
   _lock = folder.lock(dir)
   fleet = folder.load_fleet(dir)
   var record = folder.load_record(dir)
+  spec loaded = record
   var skipped = 0
-  for file in ack_files { skipped += read_acknowledgments(edit record, fleet, file) }
+  for file in ack_files {
+    invariant record.grew_from(loaded)
+
+    skipped += read_acknowledgments(edit record, fleet, file)
+  }
+
   outbox = record.prepare(fleet, Clock.now())
   folder.save_record(dir, record)
   folder.save_outbox(dir, outbox)
@@ -59,8 +75,12 @@ fn run(dir: Path, ack_files: [cli.FileOrDash]) -> u8 {
 
 // Returns how many lines it skipped. One terminal's bad line mustn't hold up the whole fleet.
 fn read_acknowledgments(edit record: Record, fleet: Fleet, file: cli.FileOrDash) -> Int {
+  claim record.grew_from(old record)
+
   var skipped = 0
   folder.each_acknowledgment_line(file.path(), (number, line) => {
+    invariant record.grew_from(old record)
+
     record.acknowledge(fleet, wire.parse_acknowledgment(line)) catch failure {
       why: Text = match failure {
         json.Error(e) => e.public_message()
@@ -76,6 +96,14 @@ fn read_acknowledgments(edit record: Record, fleet: Fleet, file: cli.FileOrDash)
 }
 
 fn resend(dir: Path, ids: [Text]) {
+  // It saves a record that doubts all that these terminals were sent.
+  claim if succeeds { folder.save_record returned _ }
+  claim before folder.save_record(_, saved) {
+    every id in ids {
+      saved.history_of(id).doubted_version == saved.history_of(id).last_version
+    }
+  }
+
   _lock = folder.lock(dir)
   fleet = folder.load_fleet(dir)
   var record = folder.load_record(dir)

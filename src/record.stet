@@ -6,14 +6,7 @@ import ./rules
 
 // A terminal that leaves the fleet keeps its history, so that its versions aren't used again.
 pub type Record { pub readonly histories: Map<Text, History> = Map() }
-  // No terminal's history is dropped or moves backward.
-  claim every method {
-    every id, was in old @histories {
-      @histories.has(id)
-        and @histories[id].confirmed_version() >= was.confirmed_version()
-        and @histories[id].last_version >= was.last_version
-    }
-  }
+  claim every method { @grew_from(old self) }
 
 pub Record is Bytes { is_saved = true }
 
@@ -33,6 +26,15 @@ const max_version_leap = 1_000_000
 pub fn Record.new() -> Record { Record {} }
 
 pub fn Record.history_of(self, id: Str) -> History { @histories.get(id) else History.new() }
+
+// No terminal's history is dropped or moves backward, and no version is used again.
+pub spec fn Record.grew_from(self, earlier: Record) -> Bool {
+  every id, was in earlier.histories {
+    @histories.has(id)
+      and @histories[id].confirmed_version() >= was.confirmed_version()
+      and rules.grew_from(was, @histories[id])
+  }
+}
 
 pub fn Record.prepare(edit self, fleet: Fleet, now: Moment) -> Outbox {
   // Sending never counts as confirmation, for any terminal.

@@ -136,3 +136,21 @@ pub spec fn doubts_all(was: History, now: History) -> Bool {
     and identical(now.awaited, was.awaited)
     and identical(now.refusals, was.refusals)
 }
+
+// Nothing has moved backward, and each version that was in use still means what it did.
+pub spec fn grew_from(was: History, now: History) -> Bool {
+  now.last_version >= was.last_version
+    and now.doubted_version >= was.doubted_version
+    and confirms_no_less(was, now)
+    and every version, message in now.awaited {
+      version > was.last_version or identical(was.awaited.get(version), some(message))
+    }
+}
+
+spec fn confirms_no_less(was: History, now: History) -> Bool {
+  if identical(now.confirmed, was.confirmed) { return true }
+  held = now.confirmed else return false
+  held.version > was.last_version
+    or (was.awaited.has(held.version)
+      and identical(held.settings, was.awaited[held.version].settings))
+}
