@@ -1,9 +1,9 @@
 // The files in the folder that the tool works in.
-import bytes
 import io
 import ./fleet { Fleet }
 import ./fleet_file
 import ./record { Outbox, Record }
+import ./record_file
 import ./wire
 
 // A file that was read, but makes no sense.
@@ -29,13 +29,13 @@ pub fn load_record(dir: Path) -> Record {
     fail BadFile { message: "record.bin is missing, but outbox.jsonl shows that there was one" }
   }
 
-  bytes.try_decode<Record>(saved) else fail BadFile { message: "record.bin is damaged" }
+  record_file.decode(saved) else fail BadFile { message: "record.bin is damaged" }
 }
 
 pub fn save_record(dir: Path, record: Record) {
   claim if succeeds { io.save returned _ }
 
-  io.save("{dir}/record.bin", bytes.encode(record))
+  io.save("{dir}/record.bin", record_file.encode(record))
 }
 
 pub fn save_outbox(dir: Path, outbox: Outbox) {

@@ -1,10 +1,13 @@
 // These tests run the real main on a simulated machine.
 import server/scenarios {
-  CommandResult, check_all_or_nothing, check_concurrent, read_file, move_clock, remove_file,
-  run_command, write_file,
+  read_file_bytes, CommandResult, check_all_or_nothing, check_concurrent, read_file, move_clock,
+  remove_file, run_command, write_file,
 }
 
 const example: [u8] = embed "../example/settings.json"
+
+// Saved from the example by the first release, after T1 had confirmed its first message.
+const unchecked_record: [u8] = embed "../test/unchecked_record.bin"
 
 fn with_example(scene: fn()) {
   scenarios.run(main, autostart: false, files: [("settings.json", example)], scene)
@@ -113,6 +116,28 @@ test "a damaged or lost record stops the run" with scenarios {
     remove_file("record.bin")
     expect run_command("run")
       == refusal("record.bin is missing, but outbox.jsonl shows that there was one")
+  })
+}
+
+test "a record that's damaged into another valid one stops the run" with scenarios {
+  with_example(() => {
+    settle()
+
+    // If T3's history went under another id, its next message would be a second version 1.
+    var saved = read_file_bytes("record.bin") else panic("there's a record")
+    at = saved.find_bytes("T3") else panic("it has T3's history")
+    saved[at + 1] = '7'
+    write_file("record.bin", saved)
+    expect run_command("run") == refusal("record.bin is damaged")
+    expect outbox_text() == ""
+  })
+}
+
+test "a record from before there were checksums is still read" with scenarios {
+  with_example(() => {
+    write_file("record.bin", unchecked_record)
+    run_with(ack("T2", 1) + ack("T3", 1))
+    expect outbox_text() == ""
   })
 }
 
