@@ -1,4 +1,5 @@
 // The files in the folder that the tool works in.
+import bytes
 import io
 import ./fleet { Fleet }
 import ./fleet_file
@@ -20,6 +21,14 @@ pub fn load_fleet(dir: Path) -> Fleet {
 pub fn lock(dir: Path) -> io.Lock { io.lock("{dir}/") }
 
 pub fn load_record(dir: Path) -> Record {
+  // It's the record that was read, or an empty one only if there was no outbox and no record.
+  claim if succeeds {
+    (last io.read returned contents and identical(record_file.decode(contents), some(result)))
+      or (last io.exists returned false
+        and io.read failed io.Error { reason: :missing, .. }
+        and result.histories.is_empty())
+  }
+
   // A record is saved before the first outbox, so look for them in the other order.
   has_run = io.exists("{dir}/outbox.jsonl")
   saved = io.read("{dir}/record.bin") catch io.Error { reason: :missing, .. } {
@@ -33,7 +42,11 @@ pub fn load_record(dir: Path) -> Record {
 }
 
 pub fn save_record(dir: Path, record: Record) {
+  // The file that it saves holds this record, and will outlast a power cut.
   claim if succeeds { io.save returned _ }
+  claim before io.save(_, contents, durable) {
+    durable and bytes.is_copy(record_file.decode(contents), record)
+  }
 
   io.save("{dir}/record.bin", record_file.encode(record))
 }

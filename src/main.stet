@@ -28,6 +28,9 @@ Options is cli.Cli { dir as "-d --dir DIR", command as "COMMAND" }
 
 data NoSuchTerminal { id: Text }
 
+// The claims below cover all that's written, since nothing else writes a file.
+claim never uses files except [files.read, folder.lock, folder.save_record, folder.save_outbox]
+
 // Whatever a command saves grew from the record that it loaded.
 claim before folder.save_record(_, saved) {
   last folder.load_record returned loaded and saved.grew_from(loaded)
@@ -55,6 +58,8 @@ claim before folder.save_outbox(_, outbox) {
 }
 
 fn run(dir: Path, ack_files: [cli.FileOrDash]) -> u8 {
+  claim if succeeds { folder.save_outbox returned _ }
+
   _lock = folder.lock(dir)
   fleet = folder.load_fleet(dir)
   var record = folder.load_record(dir)
