@@ -334,18 +334,78 @@ table Concurrent | arguments: Str {
   status         | "status"
 }
 
-test "two commands at once act as if one ran after the other" with scenarios {
-  with_example(() => {
+// The real command, with one more subcommand. The checks below can only compare what's printed.
+fn main_with_outbox() -> u8 {
+  if Env.args() is not ["outbox"] { return main() }
+  io.write_stdout(io.read("outbox.jsonl")) catch e { return io.report(2, "{e}") }
+  0
+}
+
+fn with_work_left(scene: fn()) {
+  scenarios.run(main_with_outbox, autostart: false, files: [("settings.json", example)], () => {
     leave_work()
+    scene()
+  })
+}
+
+test "two commands at once act as if one ran after the other" with scenarios {
+  with_work_left(() => {
     check_concurrent(each(Concurrent.all).arguments, each(Concurrent.all).arguments, reads: [
       "status",
+      "outbox",
     ])
   })
 }
 
 test "whatever fails, the record is the old one or the new one" with scenarios {
+  with_work_left(() => {
+    check_all_or_nothing(each("run first second", "resend T1"), reads: ["status", "show T1"])
+  })
+}
+
+// This is apart from the record, since a run may stop between saving the one and the other.
+test "whatever fails, the outbox is the old one or the new one" with scenarios {
+  with_work_left(() => check_all_or_nothing("run first second", reads: ["outbox"]))
+}
+
+// The version of each terminal's message in the outbox, if there is one.
+fn offered_versions() -> Map<Text, Int> {
+  var versions = Map<Text, Int>()
+  for line in (read_file("outbox.jsonl") else "").lines() {
+    message = json.parse(line)
+    versions[message.at("terminal").text()] = message.at("version").int()
+  }
+
+  versions
+}
+
+test "a version that a stopped run left in the outbox isn't used again" with scenarios {
+  with_example(() => {
+    is_first_run = each(true, false)
+    if not is_first_run { leave_work() }
+    command = if is_first_run { "run" } else { "run first second" }
+    _ = simulate(() => run_command(command))
+    left = offered_versions()
+
+    // The terminals may have those messages by now, and this outdates them all.
+    edit_settings("The Beanery", "Beans & Co.")
+    expect run_command(command).exit_code == 0
+    expect outbox_text().lines().count(line => line.contains("Beans & Co.")) == 3
+    offered = offered_versions()
+    for id, version in left { expect offered[id] > version }
+  })
+}
+
+test "a message that a stopped run left in the outbox can be confirmed" with scenarios {
   with_example(() => {
     leave_work()
-    check_all_or_nothing(each("run first second", "resend T1"), reads: ["status", "show T1"])
+    answered = offered_versions()  // The two files have the terminals' answers to all of these.
+    _ = simulate(() => run_command("run first second"))
+    var left = offered_versions()
+    left.retain((id, version) => version != answered[id])
+    run_with(left.map((id, version) => ack(id, version)).join(""))
+    for id, version in left {
+      expect run_command("show {id}").stdout.contains("Confirmed  {version}\n")
+    }
   })
 }
