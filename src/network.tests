@@ -19,11 +19,17 @@ type Step =
   | redeliver(u8)       // Delivers any message that was ever in the outbox.
   | answer(u8)          // Passes on any answer that was ever given.
   | answer_all
+  | lose_answers  // Loses every answer so far, for good.
   | reset(Id)
 
 type Steps = List<Step> where it.size <= 40
 
-data Device { version: Int = 0, seen: Int = 0, settings: Map<Text, Int> = Map() }
+data Device {
+  version: Int = 0,
+  settings: Map<Text, Int> = Map(),
+  seen: Int = 0,
+  latest_answer: Text = "",
+}
 
 data World {
   layers: Map<(Level, Name), Int?> = Map(),
@@ -108,33 +114,38 @@ fn World.check_update(self, id: Id, update: json.Node) {
     == Set.of(expected.filter(name => start.has(name) or desired.has(name)).map(name => "{name}"))
 }
 
+// Returns the result to answer with.
+fn Device.act_on(edit self, message: json.Node, objection: Name?) -> Text {
+  @seen = message.at("version").int()
+  if objection is not none { return "rejected" }
+  if message.at("kind").text() == "update" {
+    if message.at("base").int() != @version { return "wrong_base" }
+    for name, value in message.at("set").decode<Map<Text, Int>>() { @settings[name] = value }
+    for name in message.at("remove").decode<List<Text>>() { @settings.swap_remove(name) }
+  } else {
+    @settings = message.at("settings").decode<Map<Text, Int>>()
+  }
+
+  @version = @seen
+  "applied"
+}
+
 fn World.deliver(edit self, id: Id, line: Str, objection: Name?) {
   message = json.parse(line)
   version = message.at("version").int()
   edit device = @devices[id]
-  if version <= device.seen { return }
-  device.seen = version
-
-  answer = json.object().put("terminal", id.name).put("version", version)
-  is_update = message.at("kind").text() == "update"
-  if objection is some(name) {
-    return @answers.push(answer.put("result", "rejected").put("settings", [name.name]).finish())
+  if version < device.seen { return }
+  if version > device.seen {
+    outcome = device.act_on(message.root(), objection)
+    if outcome == "applied" { expect device.settings == @meant[(id, version)] }
+    var answer =
+      json.object().put("terminal", id.name).put("version", version).put("result", outcome)
+    if objection is some(name) { answer = answer.put("settings", [name.name]) }
+    device.latest_answer = answer.finish()
   }
 
-  if is_update and message.at("base").int() != device.version {
-    return @answers.push(answer.put("result", "wrong_base").finish())
-  }
-
-  if is_update {
-    for name, value in message.at("set").decode<Map<Text, Int>>() { device.settings[name] = value }
-    for name in message.at("remove").decode<List<Text>>() { device.settings.swap_remove(name) }
-  } else {
-    device.settings = message.at("settings").decode<Map<Text, Int>>()
-  }
-
-  device.version = version
-  expect device.settings == @meant[(id, version)]
-  @answers.push(answer.put("result", "applied").finish())
+  // The latest message is answered each time that it comes.
+  @answers.push(device.latest_answer)
 }
 
 fn World.play(edit self, step: Step) {
@@ -152,6 +163,7 @@ fn World.play(edit self, step: Step) {
       @inbox += @answers[Int(pick) % @answers.size] + "\n"
     }
     :answer_all => @inbox += @answers.reversed().join("\n") + "\n"
+    :lose_answers => @answers.clear()
     :reset(id) => {
       @devices[id] = Device { settings: Map.of_pairs([("factory", 1)]) }
       expect run_command("resend {id.name}").exit_code == 0
@@ -159,20 +171,34 @@ fn World.play(edit self, step: Step) {
   }
 }
 
-// With the network mended, one message is enough for each terminal.
-fn World.catch_up(edit self) {
-  @play(:answer_all)
-  @run()
+// Whether the terminal has refused the message that it's offered, and that answer was lost.
+fn World.has_lost_refusal(self, id: Id) -> Bool {
+  device = @devices[id]
+  @outbox.has(id)
+    and @outbox.get(id) == @messages.get((id, device.seen))
+    and device.version != device.seen
+    and not @answers.has(device.latest_answer)
+}
+
+fn World.exchange(edit self) {
   for id in Id.all { @play(:connect(id, none)) }
   @play(:answer_all)
   @run()
+}
+
+// With the network mended, one message is enough for each terminal, once its refusal is heard.
+fn World.catch_up(edit self) {
+  @play(:answer_all)
+  @run()
+  refusing = Id.all.filter(id => @has_lost_refusal(id))
+  @exchange()
+  expect Set.of(@outbox.keys()) == Set.of(refusing)
+  if not refusing.is_empty() { @exchange() }
   expect @outbox.is_empty()
 }
 
-test "terminals get exactly what's desired, whatever the network does" (
-  steps: Steps,
-  runs_often: Bool,
-) with scenarios {
+// Takes these steps between two times at which every terminal is up to date.
+fn play_story(steps: [Step], runs_often: Bool) {
   scenarios.run(main.main, autostart: false, () => {
     var world = World {}
     for name in Name.all { world.play(:set(:chain, name, 0)) }
@@ -184,4 +210,16 @@ test "terminals get exactly what's desired, whatever the network does" (
 
     world.catch_up()
   })
+}
+
+test "terminals get exactly what's desired, whatever the network does" (
+  steps: Steps,
+  runs_often: Bool,
+) with scenarios {
+  play_story(steps, runs_often)
+}
+
+test "a terminal whose answer was lost catches up by repeating it" with scenarios {
+  objection: Name? = each(none, some(Name.a))
+  play_story([:set(:chain, :a, 1), :connect(:near, objection), :lose_answers], runs_often: true)
 }
