@@ -28,7 +28,10 @@
 - A terminal's condition is known if it has confirmed a version, has refused every message since, and
   isn't in doubt. So a second change before an answer is a replacement, even if it undoes the first.
 - A terminal is in doubt after `wrong_base`, `resend`, an answer about a version that was never sent,
-  or `applied` for one that it had refused. That ends when it confirms a message that's newer than that.
+  or both `applied` and a refusal for one version, in either order. That ends when it confirms a message
+  that's newer than that.
+- A terminal that's reset without a `resend` counts as up to date until an answer shows otherwise. At the
+  latest, that's when it answers `wrong_base` to its next update.
 - A refused message is tried again under a new version, once for each refusal, and with no limit.
 - A rejection counts once for each message. `status` counts those since a terminal's confirmed version,
   and drops them if the vendor goes back to the confirmed settings.

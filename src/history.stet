@@ -151,7 +151,12 @@ pub fn History.acknowledge(edit self, version: Version, answer: Answer) {
       // We don't have this version's settings, as when the terminal refused it before.
       @doubted_version = max(@doubted_version, version)
     }
-    :rejected(rejection) => @note_refusal(version, rejection)
+    :rejected(rejection) => if version > @confirmed_version() {
+      @note_refusal(version, rejection)
+    } else {
+      // It has both applied and rejected this version, so it was reset in between.
+      @doubted_version = max(@doubted_version, version)
+    }
     :wrong_base => {
       @note_refusal(version, none)
       @doubted_version = max(@doubted_version, version)

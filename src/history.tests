@@ -116,6 +116,15 @@ test "a terminal that applies what it had rejected gets a replacement" {
   expect history.offer(2) == "4 replaces all"
 }
 
+test "a terminal that rejects what it had applied gets a replacement" {
+  var history = settled()
+  history.acknowledge(1, rejecting_a())
+  expect history.offer(1) == "2 replaces all"
+  history.acknowledge(2, :applied)
+  history.acknowledge(1, rejecting_a())
+  expect history.offer(1) == "nothing"
+}
+
 test "a version that was never sent confirms nothing, now or later" {
   var history = settled()
   history.acknowledge(2, each(Answer.applied, rejecting_a(), Answer.wrong_base))

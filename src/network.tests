@@ -15,12 +15,13 @@ type Step =
   | inherit(Level, Name)
   | regroup(Bool)
   | run
-  | connect(Id, Name?)  // Takes the current message, and may reject a setting.
-  | redeliver(u8)       // Delivers any message that was ever in the outbox.
-  | answer(u8)          // Passes on any answer that was ever given.
+  | connect(Id, Name?)    // Takes the current message, and may reject a setting.
+  | redeliver(u8, Name?)  // Does the same with any message that was ever in the outbox.
+  | answer(u8)            // Passes on any answer that was ever given.
   | answer_all
   | lose_answers  // Loses every answer so far, for good.
-  | reset(Id)
+  | reset(Id)     // Resets a terminal, and runs `resend`.
+  | reset_silently(Id)
 
 type Steps = List<Step> where it.size <= 40
 
@@ -28,7 +29,20 @@ data Device {
   version: Int = 0,
   settings: Map<Text, Int> = Map(),
   seen: Int = 0,
-  latest_answer: Text = "",
+  latest_answer: Answer? = none,
+  resets: Int = 0,
+  seen_before_reset: Int = 0,  // The highest version that it has forgotten.
+  is_reset_reported: Bool = true,
+}
+
+// `resets` is how often the terminal had been reset by then.
+data Answer { id: Id, version: Int, outcome: Text, objection: Name?, resets: Int }
+
+fn Answer.line(self) -> Text {
+  var line =
+    json.object().put("terminal", @id.name).put("version", @version).put("result", @outcome)
+  if @objection is some(name) { line = line.put("settings", [name.name]) }
+  "{line.finish()}\n"
 }
 
 data World {
@@ -38,8 +52,9 @@ data World {
   outbox: Map<Id, Text> = Map(),
   messages: Map<(Id, Int), Text> = Map(),
   meant: Map<(Id, Int), Map<Text, Int>> = Map(),  // What was desired when each was written.
-  answers: List<Text> = [],
-  inbox: Text = "",
+  answers: List<Answer> = [],
+  inbox: List<Answer> = [],
+  heard: List<Answer> = [],  // All that runs have been given.
 }
 
 fn World.desired(self, id: Id) -> Map<Text, Int> {
@@ -79,7 +94,8 @@ fn World.write_settings(self) {
 
 fn World.run(edit self) {
   @write_settings()
-  expect run_command("run -", input: @inbox).exit_code == 0
+  expect run_command("run -", input: @inbox.map(answer => answer.line()).join("")).exit_code == 0
+  @heard.extend(@inbox)
   @inbox.clear()
   @outbox.clear()
   for line in (read_file("outbox.jsonl") else panic("there's an outbox")).lines() {
@@ -96,12 +112,26 @@ fn World.run(edit self) {
   }
 
   // A terminal that's owed nothing really has what's desired.
-  for id, device in @devices { expect @outbox.has(id) or device.settings == @desired(id) }
+  for id, device in @devices {
+    expect @outbox.has(id) or device.settings == @desired(id) or @has_hidden_reset(id)
+  }
+}
+
+// Whether the terminal was reset, and nothing that the command has been given could show it. Only
+// an answer since then can, if it isn't outdated. A rejection shows it only beside an `applied`.
+fn World.has_hidden_reset(self, id: Id) -> Bool {
+  device = @devices[id]
+  answers = @heard.filter(answer => answer.id == id and answer.version >= device.seen_before_reset)
+  not device.is_reset_reported and not answers.any(answer => {
+    answer.resets == device.resets
+      and (answer.outcome != "rejected"
+        or answers.any(other => other.version == answer.version and other.outcome == "applied"))
+  })
 }
 
 fn World.check_update(self, id: Id, update: json.Node) {
   base = update.at("base").int()
-  expect [base, update.at("version").int()].has(@devices[id].version)
+  expect [base, update.at("version").int()].has(@devices[id].version) or @has_hidden_reset(id)
 
   start = @meant[(id, base)]
   desired = @desired(id)
@@ -138,14 +168,20 @@ fn World.deliver(edit self, id: Id, line: Str, objection: Name?) {
   if version > device.seen {
     outcome = device.act_on(message.root(), objection)
     if outcome == "applied" { expect device.settings == @meant[(id, version)] }
-    var answer =
-      json.object().put("terminal", id.name).put("version", version).put("result", outcome)
-    if objection is some(name) { answer = answer.put("settings", [name.name]) }
-    device.latest_answer = answer.finish()
+    device.latest_answer = Answer { id, version, outcome, objection, resets: device.resets }
   }
 
   // The latest message is answered each time that it comes.
-  @answers.push(device.latest_answer)
+  @answers.push(device.latest_answer else panic("it has seen a message"))
+}
+
+fn Device.reset(edit self, is_reported: Bool) {
+  self = Device {
+    settings: Map.of_pairs([("factory", 1)]),
+    resets: @resets + 1,
+    seen_before_reset: max(@seen, @seen_before_reset),
+    is_reset_reported: is_reported,
+  }
 }
 
 fn World.play(edit self, step: Step) {
@@ -155,29 +191,33 @@ fn World.play(edit self, step: Step) {
     :regroup(is_grouped) => @is_grouped = is_grouped
     :run => @run()
     :connect(id, objection) => if @outbox.get(id) is some(line) { @deliver(id, line, objection) }
-    :redeliver(pick) => if not @messages.is_empty() {
+    :redeliver(pick, objection) => if not @messages.is_empty() {
       at = Int(pick) % @messages.size
-      @deliver(@messages.key_at(at).0, @messages.value_at(at), none)
+      @deliver(@messages.key_at(at).0, @messages.value_at(at), objection)
     }
-    :answer(pick) => if not @answers.is_empty() {
-      @inbox += @answers[Int(pick) % @answers.size] + "\n"
-    }
-    :answer_all => @inbox += @answers.reversed().join("\n") + "\n"
+    :answer(pick) => if not @answers.is_empty() { @inbox.push(@answers[Int(pick) % @answers.size]) }
+    :answer_all => @inbox.extend(@answers.reversed())
     :lose_answers => @answers.clear()
     :reset(id) => {
-      @devices[id] = Device { settings: Map.of_pairs([("factory", 1)]) }
+      @devices[id].reset(is_reported: true)
       expect run_command("resend {id.name}").exit_code == 0
     }
+    :reset_silently(id) => @devices[id].reset(is_reported: false)
   }
 }
 
-// Whether the terminal has refused the message that it's offered, and that answer was lost.
-fn World.has_lost_refusal(self, id: Id) -> Bool {
+// Whether the terminal has to refuse the message that it's offered. It has done so already, in an
+// answer that was lost, or else a hidden reset has taken it off the update's base.
+fn World.must_refuse(self, id: Id) -> Bool {
   device = @devices[id]
-  @outbox.has(id)
-    and @outbox.get(id) == @messages.get((id, device.seen))
-    and device.version != device.seen
-    and not @answers.has(device.latest_answer)
+  message = json.parse(@outbox.get(id) else return false)
+  if device.latest_answer is some(answer) and answer.version == message.at("version").int() {
+    return answer.outcome != "applied" and not @answers.has(answer)
+  }
+
+  @has_hidden_reset(id)
+    and message.at("kind").text() == "update"
+    and message.at("base").int() != device.version
 }
 
 fn World.exchange(edit self) {
@@ -190,11 +230,18 @@ fn World.exchange(edit self) {
 fn World.catch_up(edit self) {
   @play(:answer_all)
   @run()
-  refusing = Id.all.filter(id => @has_lost_refusal(id))
+
+  // A hidden reset comes out at the terminal's next change. No step uses this value.
+  hidden = Id.all.filter(id => @has_hidden_reset(id))
+  for id in hidden { @layers[(:terminal(id), :c)] = 3 }
+  if not hidden.is_empty() { @run() }
+
+  refusing = Id.all.filter(id => @must_refuse(id))
   @exchange()
   expect Set.of(@outbox.keys()) == Set.of(refusing)
   if not refusing.is_empty() { @exchange() }
   expect @outbox.is_empty()
+  for id, device in @devices { expect device.settings == @desired(id) }
 }
 
 // Takes these steps between two times at which every terminal is up to date.
@@ -222,4 +269,26 @@ test "terminals get exactly what's desired, whatever the network does" (
 test "a terminal whose answer was lost catches up by repeating it" with scenarios {
   objection: Name? = each(none, some(Name.a))
   play_story([:set(:chain, :a, 1), :connect(:near, objection), :lose_answers], runs_often: true)
+}
+
+test "a terminal that's reset in silence catches up at its next change" with scenarios {
+  play_story([:reset_silently(:near)], runs_often: true)
+}
+
+test "a terminal may be reset between two deliveries of one message" with scenarios {
+  objections: List<Name?> = [none, some(Name.a)]
+  var steps: List<Step> = [:lose_answers, :set(:chain, :a, 1), :run]
+  is_replacement = each(false, true)
+  if is_replacement { steps.extend([:set(:chain, :a, 2), :run]) }
+  first_heard = u8(each(0, 1))
+  steps.extend([
+    :connect(:near, each(objections)),
+    :reset_silently(:near),
+    :connect(:near, each(objections)),
+    :answer(first_heard),
+    :answer(1 - first_heard),
+    :run,
+  ])
+
+  play_story(steps, runs_often: false)
 }

@@ -114,7 +114,7 @@ spec fn settles_only_what_was_answered(
 spec fn casts_doubt(was: History, version: Int, answer: Answer) -> Bool {
   version > was.last_version or match answer {
     :applied => version > was.confirmed_version() and not was.awaited.has(version)
-    :rejected(_) => false
+    :rejected(_) => version == was.confirmed_version()
     :wrong_base => true
   }
 }
