@@ -75,6 +75,8 @@ pub fn History.waiting_since(self) -> Moment? {
 }
 
 pub fn History.need(self, desired: Settings, groups: Groups) -> Need {
+  claim (result is :nothing) == rules.is_up_to_date(self, desired)
+
   if @awaited.get(@last_version) is some(latest) and @still_serves(latest, desired, groups) {
     return :answer
   }

@@ -2,6 +2,7 @@
 import ./fleet { Fleet }
 import ./history { History, Need }
 import ./record { Record }
+import ./rules
 
 pub data Laggard { id: Text, history: History, need: Need }
 
@@ -16,6 +17,20 @@ pub data Trouble {
 
 // The longest wait comes first, and terminals that haven't been sent anything new come last.
 pub fn laggards(fleet: Fleet, record: Record) -> List<Laggard> {
+  // Every terminal that isn't known to be up to date is listed, and no other.
+  claim every id, terminal in fleet.terminals {
+    rules.is_up_to_date(record.history_of(id), terminal.desired)
+      or any laggard in result { laggard.id == id }
+  }
+
+  claim every laggard in result {
+    fleet.terminals.has(laggard.id)
+      and not rules.is_up_to_date(
+        record.history_of(laggard.id),
+        fleet.terminals[laggard.id].desired,
+      )
+  }
+
   var found = List<Laggard>()
   for id, terminal in fleet.terminals {
     history = record.history_of(id)

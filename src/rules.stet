@@ -36,6 +36,14 @@ spec fn assumes_only_what_is_known(history: History, owed: Message?) -> Bool {
   }
 }
 
+// The terminal has confirmed what's desired, and can't be at any other version.
+pub spec fn is_up_to_date(history: History, desired: Settings) -> Bool {
+  history.confirmed is some(held)
+    and held.settings == desired
+    and held.version > history.doubted_version
+    and history.awaited.is_empty()
+}
+
 // A terminal whose condition was known is never sent more than it needs.
 pub spec fn is_no_more_than_needed(was: History, owed: Message?, desired: Settings) -> Bool {
   if was.confirmed is some(held) and held.version > was.doubted_version and was.awaited.is_empty() {
