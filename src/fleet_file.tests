@@ -22,6 +22,18 @@ test "null takes a setting away, and a terminal can bring it back" {
   expect value_in(fleet, "b") == "3"
 }
 
+test "nothing is inherited from another chain, store or terminal, even one with the same name" {
+  fleet = parse("""
+    \{"names": ["a", "b", "c"], "chains": \{
+      "C": \{"settings": \{"a": 1}, "stores": \{
+        "S": \{"settings": \{"b": 2}, "terminals": \{"T1": \{"settings": \{"c": 3}}, "T2": \{}}},
+        "R": \{"terminals": \{"T3": \{}}}}},
+      "D": \{"stores": \{"S": \{"terminals": \{"T4": \{}}}}}}}
+    """)
+  names = fleet.terminals.map((id, terminal) => "{id}:{terminal.desired.keys().join("")}")
+  expect names == ["T1:abc", "T2:ab", "T3:a", "T4:"]
+}
+
 test "respelling a value doesn't change it" {
   expect fleet_with(`"a":{"y":12.50, "x":"\u00e9"}`) == fleet_with(`"a":{"x":"é","y":12.5}`)
   expect fleet_with(`"a":["en","fr"]`) != fleet_with(`"a":["fr","en"]`)
@@ -46,4 +58,21 @@ test "a terminal can't be in two stores" {
     path: "chains.C.stores.R.terminals.T",
     ..,
   }
+}
+
+fn chain_of(members: Str) -> Fleet { parse("\{\"names\":[],\"chains\":\{\"C\":\{{members}}}}") }
+
+test "a misspelled member or an empty id is refused, at any level" {
+  expect chain_of(`"setting":{},"stores":{}`) fails json.Error { path: "chains.C.setting", .. }
+  expect chain_of(`"stores":{"S":{"setting":{},"terminals":{}}}`) fails json.Error {
+    path: "chains.C.stores.S.setting",
+    ..,
+  }
+
+  expect chain_of(`"stores":{"S":{"terminals":{"T":{"setting":{}}}}}`) fails json.Error {
+    path: "chains.C.stores.S.terminals.T.setting",
+    ..,
+  }
+
+  expect chain_of(`"stores":{"S":{"terminals":{"":{}}}}`) fails json.Error { .. }
 }

@@ -214,6 +214,16 @@ test "starting afresh with all the old answers uses no version again" with scena
   })
 }
 
+test "every file of acknowledgments counts, even after a bad line" with scenarios {
+  with_example(() => {
+    run_with("")
+    write_file("first", ack("T1", 1) + "nonsense\n")
+    write_file("second", ack("T2", 1))
+    expect run_command("run first second -", input: ack("T3", 1)).exit_code == 1
+    expect outbox_text() == ""
+  })
+}
+
 test "a file of acknowledgments that can't be read stops the run" with scenarios {
   with_example(() => {
     expect run_command("run missing") == refusal("missing: no such file or folder")
@@ -259,6 +269,25 @@ test "status lists the longest wait and the most rejected setting first" with sc
         tip.presets       2      1          over� 100%
         (not named)       1      1          -
         tip.enabled       1      1          no
+
+        """,
+    }
+  })
+}
+
+test "status counts no rejection for a wrong base" with scenarios {
+  with_example(() => {
+    settle()
+    edit_settings("Merci !", "Merci bien !")
+    run_with("")
+    expect run_command("show T3").stdout.ends_with("  none yet (update)\n")
+    run_with(ack("T3", 2, "wrong_base"))
+    expect run_command("status") == CommandResult {
+      stdout: """
+        Up to date: 2 of 3 terminals.
+
+        TERMINAL  STORE             CONFIRMED     WAITING SINCE         REFUSALS  STATE
+        T3        beanery/montreal  1 (in doubt)  2027-03-01 09:00 UTC  1         version 3 is unanswered
 
         """,
     }
