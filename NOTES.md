@@ -7,6 +7,9 @@
 - **Should one rejected setting hold up the others?** It does. The spec wants every update to give
   exactly the desired settings, so the retry has the rejected setting in it again, until the terminal
   takes it or the vendor changes it.
+- **Can a terminal be reset without anyone running `resend`?** Then nothing tells this program, so rule 3
+  holds only from the first answer that shows it. Until its settings next change, it may sit on factory
+  settings and count as up to date. Ruling that out would need terminals to report their version unasked.
 - **Who delivers the messages?** Something else does. This program can't tell whether a message has
   been picked up, so it counts as sent from the moment that it's recorded.
 - **Will record.bin ever be restored from a backup?** An answer names only a version, so rule 7 holds
@@ -30,8 +33,6 @@
 - A terminal is in doubt after `wrong_base`, `resend`, an answer about a version that was never sent,
   or both `applied` and a refusal for one version, in either order. That ends when it confirms a message
   that's newer than that.
-- A terminal that's reset without a `resend` counts as up to date until an answer shows otherwise. At the
-  latest, that's when it answers `wrong_base` to its next update.
 - A refused message is tried again under a new version, once for each refusal, and with no limit.
 - A rejection counts once for each message. `status` counts those since a terminal's confirmed version,
   and drops them if the vendor goes back to the confirmed settings.

@@ -59,22 +59,54 @@ given the same growing file.
 
 ## What's proved, and what's only tested
 
-These are proved, of the values in memory:
+Most of the terms that the claims use are in [src/rules.stet](src/rules.stet).
 
-- A terminal's own setting wins over its store's, and that over its chain's.
+**Proved of every outbox that a run writes,** going by the settings that it read and the record that it saved:
+
 - An update starts from the confirmed version, and applying it to the confirmed settings gives exactly
   the desired ones. A replacement has the desired settings.
-- An update with one setting of a group has every other that the terminal has or should have. The
-  difference that's worked out has no setting but those that changed and their groups.
-- A terminal gets an update, or nothing, only if no other message is unanswered and nothing has put it
-  in doubt. No true answer, however late, makes the record rule out the version that it's really at.
-- Sending confirms nothing. Only `applied`, for an unanswered message on record, confirms settings.
-- A confirmed version never goes down, and an answer about an earlier one changes nothing.
-- A new message gets a version above all that the record has sent or heard of, and the outbox is
-  written only after a record with those messages in it has been saved.
+- An update with one setting of a group has every other that the terminal has or should have. It has no
+  setting but those that changed and their groups.
+- A terminal gets an update, or nothing, only if no other message is unanswered and it isn't in doubt.
+  It gets nothing only if it has confirmed the desired settings.
+- The outbox is written only after a record with those messages in it has been saved.
 
-The rest is only tested: reading and writing the files, including the JSON of messages and answers;
-`status`, `show` and `resend`; and that terminals do catch up. One test plays the whole command against
-simulated terminals, on a network that loses, repeats and reorders. Others overlap two commands, or
-stop one with a kill, a power cut or a disk error. A run on 100,000 terminals with 19 settings each
-takes about 3 seconds, and most of a gigabyte of memory.
+**Proved of every record that a command saves:**
+
+- It grew from the one that the command loaded. No history is dropped, no confirmed or last version goes
+  down, and no version that was in use is given to another message.
+- It has taken in no answer but those that were read. After `resend`, it doubts all that those terminals
+  were sent.
+- Its bytes read back as the same record. A command starts from an empty one only if it found neither a
+  record nor an outbox.
+
+**Proved of each step in memory:**
+
+- Given a terminal's own settings, its store's and its chain's, the most specific wins.
+- Sending confirms nothing and ends no doubt. A terminal whose condition is known gets no replacement.
+- An answer is taken in exactly if its terminal is in settings.json or on record, and its version is at
+  most a million beyond the terminal's last. It changes no other terminal's history.
+- `applied`, for an unanswered message, confirms that message's settings, and no other answer confirms any.
+  A refusal ends the wait for its message, so that it isn't offered again.
+- An answer about an earlier version than the confirmed one changes nothing. Any other puts the terminal
+  in doubt in just the cases that NOTES.md lists.
+- No true answer, however late, makes the record rule out the version that the terminal is really at.
+- The terminals that are found to lag are just those that aren't known to hold what's desired.
+
+**Where the proofs stop.** They're about one command at a time, and assume that terminals act as above.
+These are only tested:
+
+- Reading settings.json, including which store and chain a terminal inherits from.
+- The JSON of messages and answers, and that every line of answers is handed to the record.
+- The files' names, the lock, and that outbox.jsonl is replaced whole.
+- That an unanswered message keeps its version from run to run, and that terminals do catch up.
+- What `status` and `show` print, including the counts of rejections.
+
+One test plays the whole command against simulated terminals, on a network that loses, repeats and
+reorders. They repeat their answers, and are reset with and without a `resend`. Other tests overlap two
+commands, or stop one with a kill, a power cut or a disk error, and check both the record and the outbox.
+
+**Checked at run time:** record.bin's checksum, and that its versions fit together, each time that it's
+read. A record from before there were checksums gets one when it's next saved.
+
+A run on 100,000 terminals with 19 settings each takes 1 to 3 seconds, and 1 to 2 GB of memory.
