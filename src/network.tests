@@ -54,7 +54,8 @@ data World {
   meant: Map<(Id, Int), Map<Text, Int>> = Map(),  // What was desired when each was written.
   answers: List<Answer> = [],
   inbox: List<Answer> = [],
-  heard: List<Answer> = [],  // All that runs have been given.
+  heard: List<Answer> = [],       // All that runs have been given.
+  doubted: Map<Id, Int> = Map(),  // The last version that was written before a `resend`.
 }
 
 fn World.desired(self, id: Id) -> Map<Text, Int> {
@@ -111,10 +112,30 @@ fn World.run(edit self) {
     if message.at("kind").text() == "update" { @check_update(id, message.root()) }
   }
 
-  // A terminal that's owed nothing really has what's desired.
   for id, device in @devices {
+    expect @outbox.has(id) == not @is_known_to_hold_desired(id)
+
+    // A terminal that's owed nothing really has what's desired.
     expect @outbox.has(id) or device.settings == @desired(id) or @has_hidden_reset(id)
   }
+}
+
+fn World.last_written(self, id: Id) -> Int {
+  @messages.filter_map(((to, version), _) => if to == id { version } else { none }).max() else 0
+}
+
+// Going by the answers that were heard, it applied the desired settings and rejected all since.
+fn World.is_known_to_hold_desired(self, id: Id) -> Bool {
+  answers = @heard.filter(answer => answer.id == id)
+  applied = answers.filter(answer => answer.outcome == "applied").map(answer => answer.version)
+  held = applied.max() else return false
+  for version in held..=@last_written(id) {
+    outcomes = answers.filter(answer => answer.version == version).map(answer => answer.outcome)
+    expected: Text = if version == held { "applied" } else { "rejected" }
+    if Set.of(outcomes) != Set.of([expected]) { return false }
+  }
+
+  held > (@doubted.get(id) else 0) and @meant[(id, held)] == @desired(id)
 }
 
 // Whether the terminal was reset, and nothing that the command has been given could show it. Only
@@ -200,6 +221,7 @@ fn World.play(edit self, step: Step) {
     :lose_answers => @answers.clear()
     :reset(id) => {
       @devices[id].reset(is_reported: true)
+      @doubted[id] = @last_written(id)
       expect run_command("resend {id.name}").exit_code == 0
     }
     :reset_silently(id) => @devices[id].reset(is_reported: false)
@@ -238,7 +260,9 @@ fn World.catch_up(edit self) {
 
   refusing = Id.all.filter(id => @must_refuse(id))
   @exchange()
-  expect Set.of(@outbox.keys()) == Set.of(refusing)
+
+  // A refusal may itself show that a terminal has what's desired, if the vendor went back to that.
+  expect Set.of(@outbox.keys()) == Set.of(refusing.filter(id => not @is_known_to_hold_desired(id)))
   if not refusing.is_empty() { @exchange() }
   expect @outbox.is_empty()
   for id, device in @devices { expect device.settings == @desired(id) }
@@ -269,6 +293,20 @@ test "terminals get exactly what's desired, whatever the network does" (
 test "a terminal whose answer was lost catches up by repeating it" with scenarios {
   objection: Name? = each(none, some(Name.a))
   play_story([:set(:chain, :a, 1), :connect(:near, objection), :lose_answers], runs_often: true)
+}
+
+test "a terminal that has refused a change and its undoing is owed nothing" with scenarios {
+  play_story(
+    [
+      :set(:store, :a, none),
+      :connect(:near, :a),
+      :inherit(:store, :a),
+      :answer_all,
+      :connect(:near, :a),
+      :lose_answers,
+    ],
+    runs_often: true,
+  )
 }
 
 test "a terminal that's reset in silence catches up at its next change" with scenarios {
