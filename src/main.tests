@@ -133,6 +133,23 @@ test "a record that's damaged into another valid one stops the run" with scenari
   })
 }
 
+test "a record that's restored from a backup uses no version in the outbox again" with scenarios {
+  with_example(() => {
+    settle()
+    backup = read_file_bytes("record.bin") else panic("there's a record")
+    edit_settings("Merci !", "Merci bien !")
+    run_with("")
+
+    // T3 applies that version 2, and its answer comes only after the restore and another change.
+    write_file("record.bin", backup)
+    edit_settings("Merci bien !", "Au revoir !")
+    run_with("")
+    run_with(ack("T3", 2))
+    expect run_command("status").stdout.starts_with("Up to date: 2 of 3 terminals.")
+    expect outbox_text().starts_with(`{"terminal":"T3","version":3,"kind":"replace"`)
+  })
+}
+
 test "a record from before there were checksums is still read" with scenarios {
   with_example(() => {
     write_file("record.bin", unchecked_record)
