@@ -2,7 +2,7 @@
 // loses, repeats and reorders messages and answers. The terminals see only the JSON, and this file
 // works out what they should hold without the program's help.
 import json
-import server/scenarios { read_file, run_command, write_file }
+import server/scenarios { read_file, read_file_bytes, run_command, write_file }
 import ./main
 
 type Name = a | b | c
@@ -22,6 +22,8 @@ type Step =
   | lose_answers  // Loses every answer so far, for good.
   | reset(Id)     // Resets a terminal, and runs `resend`.
   | reset_silently(Id)
+  | back_up
+  | restore  // Puts back the last backup of record.bin, and goes on as README.md says to.
 
 type Steps = List<Step> where it.size <= 40
 
@@ -45,6 +47,8 @@ fn Answer.line(self) -> Text {
   "{line.finish()}\n"
 }
 
+data Backup { record: List<u8>, last_versions: Map<Id, Int>, resent_since: Set<Id> = Set() }
+
 data World {
   layers: Map<(Level, Name), Int?> = Map(),
   is_grouped: Bool = true,  // Whether a and b are a group.
@@ -54,8 +58,10 @@ data World {
   meant: Map<(Id, Int), Map<Text, Int>> = Map(),  // What was desired when each was written.
   answers: List<Answer> = [],
   inbox: List<Answer> = [],
-  heard: List<Answer> = [],       // All that runs have been given.
-  doubted: Map<Id, Int> = Map(),  // The last version that was written before a `resend`.
+  heard: List<Answer> = [],  // All that runs have been given.
+  // The last version that was written before a `resend`, or that a restore lost.
+  doubted: Map<Id, Int> = Map(),
+  backup: Backup? = none,
 }
 
 fn World.desired(self, id: Id) -> Map<Text, Int> {
@@ -205,6 +211,24 @@ fn Device.reset(edit self, is_reported: Bool) {
   }
 }
 
+fn World.resend(edit self, id: Id) {
+  expect run_command("resend {id.name}").exit_code == 0
+  @doubted[id] = @last_written(id)
+  if edit @backup is some(backup) { backup.resent_since.add(id) }
+}
+
+fn World.restore(edit self) {
+  backup = @backup else panic("a story begins with a backup")
+  write_file("record.bin", backup.record)
+  for id, version in backup.last_versions {
+    if @last_written(id) > version { @doubted[id] = @last_written(id) }
+  }
+
+  for id in backup.resent_since { @resend(id) }
+  @inbox = replace(edit @heard, []) + @inbox
+  @run()
+}
+
 fn World.play(edit self, step: Step) {
   match step {
     :set(level, name, value) => @layers[(level, name)] = value
@@ -221,10 +245,14 @@ fn World.play(edit self, step: Step) {
     :lose_answers => @answers.clear()
     :reset(id) => {
       @devices[id].reset(is_reported: true)
-      @doubted[id] = @last_written(id)
-      expect run_command("resend {id.name}").exit_code == 0
+      @resend(id)
     }
     :reset_silently(id) => @devices[id].reset(is_reported: false)
+    :back_up => @backup = Backup {
+      record: read_file_bytes("record.bin") else panic("there's a record"),
+      last_versions: Map.of(Id.all, id => (id, @last_written(id))),
+    }
+    :restore => @restore()
   }
 }
 
@@ -274,6 +302,7 @@ fn play_story(steps: [Step], runs_often: Bool) {
     var world = World {}
     for name in Name.all { world.play(:set(:chain, name, 0)) }
     world.catch_up()
+    world.play(:back_up)
     for step in steps {
       world.play(step)
       if runs_often { world.run() }
