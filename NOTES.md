@@ -13,9 +13,10 @@
 - **Who delivers the messages?** Something else does. This program can't tell whether a message has
   been picked up, so it counts as sent from the moment that it's recorded.
 - **Will record.bin ever be restored from a backup?** An answer names only a version, so rule 7 holds
-  only for versions that the record knows of. After a restore, give the first run every answer since
-  the backup, and those versions are skipped. One that was sent and not yet answered could still be
-  used again. Ruling that out would need terminals to echo a checksum of their settings.
+  only for versions that are in the record, the outbox or the answers. README.md's steps cover those. An
+  unanswered version can still be used again, and its answer then confirms the wrong settings, if the
+  outbox is lost or restored too, or if its terminal was out of settings.json at the last run. Ruling
+  that out would need terminals to echo a checksum of their settings, or versions to come from the clock.
 
 ## Rules that must always hold
 1. A terminal's desired settings are its own, then its store's, then its chain's.
@@ -30,15 +31,17 @@
 ## Other rules that a user would notice
 - A terminal's condition is known if it has confirmed a version, has refused every message since, and
   isn't in doubt. So a second change before an answer is a replacement, even if it undoes the first.
-- A terminal is in doubt after `wrong_base`, `resend`, an answer about a version that was never sent,
-  or both `applied` and a refusal for one version, in either order. That ends when it confirms a message
-  that's newer than that.
+- A terminal is in doubt after `wrong_base`, `resend`, an answer or a line of the outbox with a version
+  beyond its last, or both `applied` and a refusal for one version, in either order. That ends when it
+  confirms a message that's newer than that.
 - A refused message is tried again under a new version, once for each refusal, and with no limit.
 - A rejection counts once for each message. `status` counts those since a terminal's confirmed version,
   and drops them if the vendor goes back to the confirmed settings.
 - `status` and `show` compare the record with settings.json as it is now, even if no run has seen it.
 - A line of acknowledgments is skipped, with a warning at each run that reads it, if it can't be
   understood, names an unknown terminal, or has a version over a million beyond the terminal's last.
+- A run reads the outbox before it replaces it. A line there that can't be understood, or has such a
+  version, is skipped with a warning too.
 - Any mistake in settings.json stops the command, including a setting that isn't in `names` or is in two
   groups, and a terminal id that's in two stores.
 - Settings are inherited one by one, even in a group, and a list or an object is replaced whole.

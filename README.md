@@ -26,7 +26,7 @@ and any other gets a complete replacement. Delivering the messages is another pr
 | `resend TERMINAL...` | Has the next run send a replacement. Use it when a terminal is reset or swapped |
 
 They work in the current folder, or the one after `--dir`. The exit code is 0 for success, 1 if a run
-finished but skipped some acknowledgments, and 2 for an error. It's safe to run again after any of them.
+finished but skipped some lines, and 2 for an error. It's safe to run again after any of them.
 
 ## The files
 
@@ -49,6 +49,14 @@ given the same growing file.
     {"terminal":"T1","version":2,"result":"wrong_base"}
 
 **record.bin** is the program's own record of all that. Don't edit or remove it.
+
+## If record.bin is damaged or lost
+
+An answer names only a version, so the program has to learn of every version that's in use. The answered
+ones are in the acknowledgments, and the rest in outbox.jsonl, so **keep the outbox as it is**.
+
+Put back a backup of record.bin alone, repeat any `resend` since the backup, and give the first run every
+answer since then. Terminals that were sent anything in between get a replacement.
 
 ## What a terminal has to do
 

@@ -58,8 +58,14 @@ pub fn save_outbox(dir: Path, outbox: Outbox) {
   )
 }
 
+// Passes on the lines that the last run left, if there was one.
+pub fn each_outbox_line(dir: Path, handle: fn(Int, [u8])) {
+  path: Path = "{dir}/outbox.jsonl"
+  if io.exists(path) { each_line(path, handle) }
+}
+
 // Passes on each line that isn't blank, with its number. A path of none is standard input.
-pub fn each_acknowledgment_line(path: Path?, handle: fn(Int, [u8])) {
+pub fn each_line(path: Path?, handle: fn(Int, [u8])) {
   var number = 0
   io.reader_or_stdin(path).each_line(line => {
     number += 1

@@ -131,18 +131,23 @@ pub fn History.doubt(edit self) {
   @doubted_version = @last_version
 }
 
+// Notes that this version is in use. If it's news, a message was sent that isn't on record, as when
+// the record was restored from a backup.
+pub fn History.reserve(edit self, version: Version) {
+  claim rules.reserves(old self, self, version)
+
+  if version <= @last_version { return }
+  @last_version = version
+  @doubted_version = version
+}
+
 // Takes the terminal's word about one version. Answers may come late, twice or in any order.
 pub fn History.acknowledge(edit self, version: Version, answer: Answer) {
   claim rules.takes_answer(old self, self, version, answer)
   claim rules.keeps_track(old self, self, version, answer)
 
   if version < @confirmed_version() { return }
-  if version > @last_version {
-    // Someone sent a message that isn't on record, which may have been restored from a backup.
-    @last_version = version
-    @doubted_version = version
-    return
-  }
+  if version > @last_version { return @reserve(version) }
 
   match answer {
     :applied => if @awaited.get(version) is some(message) {

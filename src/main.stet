@@ -71,6 +71,7 @@ fn run(dir: Path, ack_files: [cli.FileOrDash]) -> u8 {
     skipped += read_acknowledgments(edit record, fleet, file)
   }
 
+  skipped += read_outbox(edit record, dir)
   outbox = record.prepare(fleet, Clock.now())
   folder.save_record(dir, record)
   folder.save_outbox(dir, outbox)
@@ -83,7 +84,7 @@ fn read_acknowledgments(edit record: Record, fleet: Fleet, file: cli.FileOrDash)
   claim record.grew_from(old record)
 
   var skipped = 0
-  folder.each_acknowledgment_line(file.path(), (number, line) => {
+  folder.each_line(file.path(), (number, line) => {
     invariant record.grew_from(old record)
 
     record.acknowledge(fleet, wire.parse_acknowledgment(line)) catch failure {
@@ -92,7 +93,7 @@ fn read_acknowledgments(edit record: Record, fleet: Fleet, file: cli.FileOrDash)
         Stray(stray) => stray.explanation
       }
 
-      Log.line(error_line("{file.text()}:{number}: skipped: {why}"))
+      warn_of_skipped_line(file.text(), number, why)
       skipped += 1
     }
   })
@@ -100,9 +101,40 @@ fn read_acknowledgments(edit record: Record, fleet: Fleet, file: cli.FileOrDash)
   skipped
 }
 
+// Returns how many lines it skipped. A record that was restored from a backup may lack the latest
+// messages, and until they're answered, only the outbox shows that their versions are in use.
+fn read_outbox(edit record: Record, dir: Path) -> Int {
+  claim record.grew_from(old record)
+
+  var skipped = 0
+  folder.each_outbox_line(dir, (number, line) => {
+    invariant record.grew_from(old record)
+
+    record.reserve(wire.parse_offer(line)) catch failure {
+      why: Text = match failure {
+        json.Error(e) => e.public_message()
+        Stray(stray) => stray.explanation
+      }
+
+      warn_of_skipped_line("outbox.jsonl", number, why)
+      skipped += 1
+    }
+  })
+
+  skipped
+}
+
+fn warn_of_skipped_line(file: Str, number: Int, why: Str) {
+  Log.line(error_line("{file}:{number}: skipped: {why}"))
+}
+
 fn resend(dir: Path, ids: [Text]) {
   // It saves a record that doubts all that these terminals were sent.
   claim if succeeds { folder.save_record returned _ }
+  claim before folder.save_record(_, saved) {
+    last folder.load_record returned loaded and saved.grew_from(loaded)
+  }
+
   claim before folder.save_record(_, saved) {
     every id in ids {
       saved.history_of(id).doubted_version == saved.history_of(id).last_version

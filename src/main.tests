@@ -150,6 +150,40 @@ test "a record that's restored from a backup uses no version in the outbox again
   })
 }
 
+test "a restored record learns of a terminal that has come and gone since" with scenarios {
+  with_example(() => {
+    settle()
+    backup = read_file_bytes("record.bin") else panic("there's a record")
+    edit_settings(`"T3": {}`, `"T4": {}`)
+    run_with("")
+    write_file("record.bin", backup)
+    edit_settings(`"T4": {}`, `"T3": {}`)
+    run_with("")
+    edit_settings(`"T3": {}`, `"T4": {}`)
+    run_with("")
+    expect outbox_text().starts_with(`{"terminal":"T4","version":2,"kind":"replace"`)
+  })
+}
+
+test "a damaged outbox is reported, and written again" with scenarios {
+  with_example(() => {
+    run_with("")
+    whole = outbox_text()
+    write_file("outbox.jsonl", whole.replace(`"T1","version":1`, `"T1","version":1000002`) + "\{")
+    expect run_command("run") == CommandResult {
+      exit_code: 1,
+      stdout: "Up to date: 0 of 3 terminals.\nOutbox: 0 updates, 3 replacements.\n",
+      stderr: """
+        owed: outbox.jsonl:1: skipped: the version is far beyond any that was sent
+        owed: outbox.jsonl:4: skipped: must be JSON, but ends too soon
+
+        """,
+    }
+
+    expect outbox_text() == whole
+  })
+}
+
 test "a record from before there were checksums is still read" with scenarios {
   with_example(() => {
     write_file("record.bin", unchecked_record)

@@ -15,6 +15,9 @@ pub type Outbox = Map<Text, Message>
 
 pub data Acknowledgment { terminal: Text, version: Version, answer: Answer }
 
+// A message that an earlier run left in the outbox.
+pub data Offer { terminal: Text, version: Version }
+
 pub table Stray    | explanation: Str {
   unknown_terminal | "there's no such terminal"
   absurd_version   | "the version is far beyond any that was sent"
@@ -131,6 +134,28 @@ pub fn Record.acknowledge(edit self, fleet: Fleet, ack: Acknowledgment) {
   edit history = @histories.get_or_insert(id, History.new())
   if ack.version - history.last_version > max_version_leap { fail Stray.absurd_version }
   history.acknowledge(ack.version, ack.answer)
+}
+
+// The terminal may have left the fleet since, but could come back.
+pub fn Record.reserve(edit self, offer: Offer) {
+  claim every id: Text {
+    id == offer.terminal or identical(@histories.get(id), (old @histories).get(id))
+  }
+
+  claim succeeds
+    == (offer.version <= (old self).history_of(offer.terminal).last_version + 1_000_000)
+
+  claim if succeeds {
+    rules.reserves(
+      (old self).history_of(offer.terminal),
+      @history_of(offer.terminal),
+      offer.version,
+    )
+  }
+
+  edit history = @histories.get_or_insert(offer.terminal, History.new())
+  if offer.version - history.last_version > max_version_leap { fail Stray.absurd_version }
+  history.reserve(offer.version)
 }
 
 // A terminal with no history is owed a replacement already.

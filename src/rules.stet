@@ -145,6 +145,16 @@ pub spec fn doubts_all(was: History, now: History) -> Bool {
     and identical(now.refusals, was.refusals)
 }
 
+// No later message can have this version. If it wasn't on record, the terminal is in doubt.
+pub spec fn reserves(was: History, now: History, version: Int) -> Bool {
+  if version <= was.last_version { return identical(now, was) }
+  now.last_version == version
+    and now.doubted_version == version
+    and identical(now.confirmed, was.confirmed)
+    and identical(now.awaited, was.awaited)
+    and identical(now.refusals, was.refusals)
+}
+
 // Nothing has moved backward, and each version that was in use still means what it did.
 pub spec fn grew_from(was: History, now: History) -> Bool {
   now.last_version >= was.last_version

@@ -1,7 +1,7 @@
 // The lines of JSON that terminals are sent, and that they send back.
 import json { RawJson }
 import ./history { Answer, Message, Rejection }
-import ./record { Acknowledgment }
+import ./record { Acknowledgment, Offer }
 import ./values { Settings }
 
 pub fn message_line(terminal: Str, message: Message) -> Text {
@@ -26,6 +26,12 @@ fn as_json(settings: Settings) -> Map<Text, RawJson> {
   Map.of(settings.keys().sorted(), name => {
     (name, RawJson.read_json(settings[name].json) else panic("a Value holds JSON"))
   })
+}
+
+// Reads back the start of a `message_line`.
+pub fn parse_offer(line: [u8]) -> Offer {
+  document = json.parse(line)
+  Offer { terminal: document.at("terminal").text(), version: document.at("version").int(min: 1) }
 }
 
 // Other members are ignored, since whatever carries the answers may add its own.
