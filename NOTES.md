@@ -17,6 +17,7 @@
   unanswered version can still be used again, and its answer then confirms the wrong settings, if the
   outbox is lost or restored too, or if its terminal was out of settings.json at the last run. Ruling
   that out would need terminals to echo a checksum of their settings, or versions to come from the clock.
+  Starting afresh also forgets the terminals that are out of settings.json, and skips their answers.
 
 ## Rules that must always hold
 1. A terminal's desired settings are its own, then its store's, then its chain's.
@@ -48,4 +49,4 @@
 - Values are compared and sent in one spelling, so `12.50` is `12.5`, and an object's members are sorted.
 - A terminal that's taken out of settings.json gets no messages, but keeps its history for its return.
 - A run waits for another that's under way. It refuses to start if record.bin is damaged, or is missing
-  while outbox.jsonl is there. To start afresh, remove both, and give the first run all the old answers.
+  while outbox.jsonl is there.

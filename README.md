@@ -58,6 +58,13 @@ ones are in the acknowledgments, and the rest in outbox.jsonl, so **keep the out
 Put back a backup of record.bin alone, repeat any `resend` since the backup, and give the first run every
 answer since then. Terminals that were sent anything in between get a replacement.
 
+With no backup, start afresh. Turn the outbox into answers first, and give the run those and all the old
+ones. Every terminal gets a replacement.
+
+    sed 's/,"kind":.*/,"result":"wrong_base"}/' outbox.jsonl >> unanswered.jsonl
+    rm -f record.bin outbox.jsonl
+    owed run acks.jsonl unanswered.jsonl
+
 ## What a terminal has to do
 
 - Apply a message whole, or reject it and change nothing.

@@ -18,6 +18,20 @@ for pid in $pids; do wait "$pid"; done
 [ "$("$PROGRAM" --dir shop status)" = "Up to date: 3 of 3 terminals." ]
 [ ! -s shop/outbox.jsonl ]
 
+# README.md's way to start afresh uses no version again, whether it was answered or not.
+mkdir afresh
+cp shop/settings.json afresh
+(
+  cd afresh
+  "$PROGRAM" run
+  echo '{"terminal":"T1","version":1,"result":"applied"}' > acks.jsonl
+  "$PROGRAM" run acks.jsonl
+  sed 's/,"kind":.*/,"result":"wrong_base"}/' outbox.jsonl >> unanswered.jsonl
+  rm -f record.bin outbox.jsonl
+  "$PROGRAM" run acks.jsonl unanswered.jsonl
+  [ "$(grep -c '"version":2,"kind":"replace"' outbox.jsonl)" = 3 ]
+)
+
 # A mistyped folder is an error, and isn't created.
 code=0
 "$PROGRAM" --dir shpo run || code=$?
