@@ -326,6 +326,17 @@ test "status lists the longest wait and the most rejected setting first" with sc
   })
 }
 
+test "one long rejection doesn't swamp status" with scenarios {
+  with_example(() => {
+    run_with("")
+    names = json.encode(List.filled_by(100, i => "n{i}"))
+    reason = "x".repeat(10_000)
+    run_with(ack("T1", 1, "rejected", ",\"settings\":{names},\"reason\":\"{reason}\""))
+    expect run_command("status").stdout.size < 50_000
+    expect run_command("show T1").stdout.contains(reason)
+  })
+}
+
 test "status counts no rejection for a wrong base" with scenarios {
   with_example(() => {
     settle()
