@@ -337,6 +337,51 @@ test "one long rejection doesn't swamp status" with scenarios {
   })
 }
 
+table Letter | text: Str {
+  plain      | "x"
+  wide       | "語"
+  no_width   | "\u{301}"
+  control    | "\n"
+}
+
+table Length | letters: Size {
+  short      | 20
+  long       | 300
+  huge       | 10_000
+}
+
+data Words { letter: Letter, length: Length }
+data Objection { names: List<Words>, reason: Words } where names.size <= 4
+type Objections = List<Objection> where it.size <= 3
+
+fn Words.after(self, start: Str) -> Text { start + @letter.text.repeat(@length.letters) }
+
+test "status gives each rejected setting a short line, whatever a terminal says" (
+  objections: Objections,
+) with scenarios {
+  with_example(() => {
+    run_with("")
+    var starts = List<Text>()
+    for index, objection in objections {
+      var names = List<Text>()
+      for words in objection.names {
+        start = "name{starts.size}:"
+        names.push(words.after(start))
+        starts.push(start)
+      }
+
+      reason = json.quote(objection.reason.after(""))
+      run_with(
+        ack("T1", index + 1, "rejected", ",\"settings\":{json.encode(names)},\"reason\":{reason}")
+      )
+    }
+
+    lines = run_command("status").stdout.lines().map(line => "{line}")
+    for line in lines { expect line.size <= 2_000 }
+    for start in starts { expect lines.count(line => line.starts_with(start)) == 1 }
+  })
+}
+
 test "status counts no rejection for a wrong base" with scenarios {
   with_example(() => {
     settle()
