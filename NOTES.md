@@ -38,6 +38,7 @@
 - A refused message is tried again under a new version, once for each refusal, and with no limit.
 - A rejection counts once for each message. `status` counts those since a terminal's confirmed version,
   and drops them if the vendor goes back to the confirmed settings.
+- `status` cuts a rejection's reason, and each name in it, at 200 bytes. `show` prints them whole.
 - `status` and `show` compare the record with settings.json as it is now, even if no run has seen it.
 - A line of acknowledgments is skipped, with a warning at each run that reads it, if it can't be
   understood, names an unknown terminal, or has a version over a million beyond the terminal's last.

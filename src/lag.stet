@@ -6,7 +6,8 @@ import ./rules
 
 pub data Laggard { id: Text, history: History, need: Need }
 
-// One setting's rejections. A name of none stands for those that named no setting.
+// One setting's rejections. A name of none stands for those that named no setting. The
+// name and the reason are excerpts.
 pub data Trouble {
   name: Text?,
   rejections: Int,
@@ -54,19 +55,20 @@ pub fn troubles(lagging: [Laggard]) -> List<Trouble> {
       rejection = refusal.rejection else continue
       var names: List<Text?> = rejection.names.map(name => some(name))
       if names.is_empty() { names.push(none) }
+      reason = excerpt(rejection.reason)
       for name in names {
         edit trouble = by_name.get_or_insert(name, Trouble {
-          name,
+          name: name.map(whole => excerpt(whole)),
           rejections: 0,
           terminals: Set(),
-          latest_reason: rejection.reason,
+          latest_reason: reason,
           latest_sent_at: refusal.sent_at,
         })
 
         trouble.rejections += 1
         trouble.terminals.add(laggard.id)
         if refusal.sent_at >= trouble.latest_sent_at {
-          trouble.latest_reason = rejection.reason
+          trouble.latest_reason = reason
           trouble.latest_sent_at = refusal.sent_at
         }
       }
@@ -74,4 +76,12 @@ pub fn troubles(lagging: [Laggard]) -> List<Trouble> {
   }
 
   by_name.values().sorted_by(trouble => -trouble.rejections)
+}
+
+const max_excerpt_bytes = 200
+
+// A terminal can say anything. In a table, its reason is repeated for each setting that it names,
+// and its longest name widens every row.
+fn excerpt(text: Str) -> Text {
+  if text.size <= max_excerpt_bytes { text } else { "{text.first_bytes(max_excerpt_bytes)}…" }
 }
