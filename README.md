@@ -90,8 +90,8 @@ Most of the terms that the claims use are in [src/rules.stet](src/rules.stet).
 
 - It grew from the one that the command loaded. No history is dropped, no confirmed or last version goes
   down, and no version that was in use is given to another message.
-- It has taken in no answer but those that were read. After `resend`, it doubts all that those terminals
-  were sent.
+- It has taken in no answer but those that were read, and all of them before any new message was numbered.
+  After `resend`, it doubts all that those terminals were sent.
 - Its bytes read back as the same record. A command starts from an empty one only if it found neither a
   record nor an outbox.
 
@@ -99,6 +99,9 @@ Most of the terms that the claims use are in [src/rules.stet](src/rules.stet).
 
 - Given a terminal's own settings, its store's and its chain's, the most specific wins.
 - Sending confirms nothing and ends no doubt. A terminal whose condition is known gets no replacement.
+- No step but taking in an answer confirms a message, or forgets one that's unanswered.
+- A version from the old outbox that's beyond the terminal's last, by at most a million, becomes its last
+  and puts it in doubt. One that isn't beyond it changes nothing.
 - An answer is taken in exactly if its terminal is in settings.json or on record, and its version is at
   most a million beyond the terminal's last. It changes no other terminal's history.
 - `applied`, for an unanswered message, confirms that message's settings, and no other answer confirms any.
@@ -112,7 +115,8 @@ Most of the terms that the claims use are in [src/rules.stet](src/rules.stet).
 These are only tested:
 
 - Reading settings.json, including which store and chain a terminal inherits from.
-- The JSON of messages and answers, and that every line of answers is handed to the record.
+- The JSON of messages and answers, and that every line of the answers and of the old outbox is handed to
+  the record.
 - The files' names, the lock, and that outbox.jsonl is replaced whole.
 - That an unanswered message keeps its version from run to run, and that terminals do catch up.
 - What `status` and `show` print, including the counts of rejections.

@@ -41,6 +41,11 @@ claim before Record.acknowledge(_, _, ack) {
   last wire.parse_acknowledgment returned parsed and identical(parsed, ack)
 }
 
+// Messages are numbered only after every version that's in use has been heard of. Otherwise an old
+// answer could confirm a message that hasn't gone out.
+claim before Record.acknowledge(_, _, _) { Record.prepare never called }
+claim before Record.prepare(_, _, _) { read_outbox returned _ }
+
 // No message goes out before it's on record. If a run stops in between, the next writes the outbox.
 claim before folder.save_outbox(_, outbox) {
   last Record.prepare returned prepared and identical(prepared, outbox)
@@ -59,6 +64,9 @@ claim before folder.save_outbox(_, outbox) {
 
 fn run(dir: Path, ack_files: [cli.FileOrDash]) -> u8 {
   claim if succeeds { folder.save_outbox returned _ }
+  claim before folder.save_record(_, saved) {
+    last folder.load_record returned loaded and saved.grew_from(loaded)
+  }
 
   _lock = folder.lock(dir)
   fleet = folder.load_fleet(dir)

@@ -7,6 +7,12 @@ import ./rules
 // A terminal that leaves the fleet keeps its history, so that its versions aren't used again.
 pub type Record { pub readonly histories: Map<Text, History> = Map() }
   claim every method { @grew_from(old self) }
+  // Only an answer confirms a message, or ends the wait for one.
+  claim every method except [acknowledge] {
+    every id: Text {
+      rules.settles_nothing((old self).history_of(id), @history_of(id))
+    }
+  }
 
 pub Record is Bytes { is_saved = true }
 

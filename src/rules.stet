@@ -68,6 +68,12 @@ pub spec fn only_records(was: History, now: History, owed: Message?) -> Bool {
     }
 }
 
+// Nothing has been confirmed, and no unanswered message has been forgotten.
+pub spec fn settles_nothing(was: History, now: History) -> Bool {
+  identical(now.confirmed, was.confirmed)
+    and every version, message in was.awaited { identical(now.awaited.get(version), some(message)) }
+}
+
 // All that an answer about this version does to a history.
 pub spec fn takes_answer(was: History, now: History, version: Int, answer: Answer) -> Bool {
   // An answer about an earlier version than the confirmed one changes nothing.
