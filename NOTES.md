@@ -10,6 +10,14 @@
 - **Can a terminal be reset without anyone running `resend`?** Then nothing tells this program, so rule 3
   holds only from the first answer that shows it. Until its settings next change, it may sit on factory
   settings and count as up to date. Ruling that out would need terminals to report their version unasked.
+- **Should `resend` take a terminal that's out of settings.json?** It refuses one, with an error. So a
+  terminal that's reset while it's away for repair needs its `resend` after it's back, or it counts as up
+  to date. The alternative is to accept any id on record, or to doubt every terminal that returns.
+- **Is a spare terminal always reset before it's swapped in?** README.md says that it has to be. One that
+  remembers another's versions ignores lower ones, and repeats its old answer for an equal one.
+- **How long may a terminal stay silent?** For ever. Each unanswered message is kept whole, so that a late
+  answer can confirm it, and the record grows with every change that a silent terminal misses. The
+  alternative is to keep the last few, and have an answer about an older one cost a replacement.
 - **Who delivers the messages?** Something else does. This program can't tell whether a message has
   been picked up, so it counts as sent from the moment that it's recorded.
 - **Will record.bin ever be restored from a backup?** An answer names only a version, so rule 7 holds
@@ -37,7 +45,7 @@
   confirms a message that's newer than that.
 - A refused message is tried again under a new version, once for each refusal, and with no limit.
 - A rejection counts once for each message. `status` counts those since a terminal's confirmed version,
-  and drops them if the vendor goes back to the confirmed settings.
+  even of a setting that the vendor has withdrawn, until the terminal is up to date.
 - `status` cuts a rejection's reason, and each name in it, at 200 bytes. `show` prints them whole.
 - `status` and `show` compare the record with settings.json as it is now, even if no run has seen it.
 - A line of acknowledgments is skipped, with a warning at each run that reads it, if it can't be
@@ -49,5 +57,6 @@
 - Settings are inherited one by one, even in a group, and a list or an object is replaced whole.
 - Values are compared and sent in one spelling, so `12.50` is `12.5`, and an object's members are sorted.
 - A terminal that's taken out of settings.json gets no messages, but keeps its history for its return.
-- A run waits for another that's under way. It refuses to start if record.bin is damaged, or is missing
-  while outbox.jsonl is there.
+- The folder's files can't be symbolic links to anywhere outside it.
+- A run waits for another that's under way, even one that's waiting for standard input, and so does
+  `resend`. It refuses to start if record.bin is damaged, or is missing while outbox.jsonl is there.

@@ -71,6 +71,7 @@ ones. Every terminal gets a replacement.
 - Apply an update only if its `base` is the last version that it applied, and else answer `wrong_base`.
 - Act on a message only if its version is above all that it has seen. Given the latest one again, repeat
   the answer, which may have been lost.
+- Forget its versions before it takes over another terminal's id.
 
 ## What's proved, and what's only tested
 
@@ -122,10 +123,13 @@ These are only tested:
 - What `status` and `show` print, including the counts of rejections.
 
 One test plays the whole command against simulated terminals, on a network that loses, repeats and
-reorders. They repeat their answers, and are reset with and without a `resend`. Other tests overlap two
-commands, or stop one with a kill, a power cut or a disk error, and check both the record and the outbox.
+reorders. They repeat their answers, and are reset with and without a `resend`, and record.bin is restored
+from backups. Other tests overlap two commands, or stop one with a kill, a power cut or a disk error, and
+check both the record and the outbox.
 
 **Checked at run time:** record.bin's checksum, and that its versions fit together, each time that it's
 read. A record from before there were checksums gets one when it's next saved.
 
-A run on 100,000 terminals with 19 settings each takes 1 to 3 seconds, and 1 to 2 GB of memory.
+A run on 100,000 terminals with 19 settings each takes 1 to 3 seconds, and 1 to 2 GB of memory, if
+each has one unanswered message at most. Every further one adds about 4 KB to a run, and 6 KB to `status`.
+So 10,000 terminals that have all missed 30 changes take as much.

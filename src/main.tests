@@ -401,6 +401,21 @@ test "status counts no rejection for a wrong base" with scenarios {
   })
 }
 
+test "status counts a withdrawn setting's rejections until the terminal is up to date"
+    with scenarios {
+  with_example(() => {
+    settle()
+    edit_settings("Merci !", "Merci bien !")
+    run_with("")
+    run_with(ack("T3", 2, "rejected", `,"settings":["receipt.footer"]`))
+    edit_settings("Merci bien !", "Merci !")
+    run_with("")
+    expect run_command("status").stdout.ends_with("receipt.footer    1      1          -\n")
+    run_with(ack("T3", 4))
+    expect run_command("status").stdout == "Up to date: 3 of 3 terminals.\n"
+  })
+}
+
 test "status has only a line when nothing lags" with scenarios {
   with_example(() => {
     settle()
