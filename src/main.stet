@@ -31,7 +31,8 @@ data NoSuchTerminal { id: Text }
 // The claims below cover all that's written, since nothing else writes a file.
 claim never uses files except [files.read, folder.lock, folder.save_record, folder.save_outbox]
 
-// Whatever a command saves grew from the record that it loaded.
+// Whatever a command saves grew from the record that it loaded. Each command repeats this, which
+// keeps the proof short.
 claim before folder.save_record(_, saved) {
   last folder.load_record returned loaded and saved.grew_from(loaded)
 }

@@ -142,7 +142,7 @@ pub fn Record.acknowledge(edit self, fleet: Fleet, ack: Acknowledgment) {
   history.acknowledge(ack.version, ack.answer)
 }
 
-// The terminal may have left the fleet since, but could come back.
+// Keeps the offer's version from being used again, even if its terminal has left the fleet.
 pub fn Record.reserve(edit self, offer: Offer) {
   claim every id: Text {
     id == offer.terminal or identical(@histories.get(id), (old @histories).get(id))
