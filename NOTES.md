@@ -1,32 +1,5 @@
 # Notes
 
-## Open questions about the spec
-- **What does a terminal do with a message?** The spec gives no protocol, so README.md sets one: a
-  message is applied whole or not at all, and never after one with a higher version. If real
-  terminals can apply part of a message, a rejection would have to make their condition unknown.
-- **Should one rejected setting hold up the others?** It does. The spec wants every update to give
-  exactly the desired settings, so the retry has the rejected setting in it again, until the terminal
-  takes it or the vendor changes it.
-- **Can a terminal be reset without anyone running `resend`?** Then nothing tells this program, so rule 3
-  holds only from the first answer that shows it. Until its settings next change, it may sit on factory
-  settings and count as up to date. Ruling that out would need terminals to report their version unasked.
-- **Should `resend` take a terminal that's out of settings.json?** It refuses one, with an error. So a
-  terminal that's reset while it's away for repair needs its `resend` after it's back, or it counts as up
-  to date. The alternative is to accept any id on record, or to doubt every terminal that returns.
-- **Is a spare terminal always reset before it's swapped in?** README.md says that it has to be. One that
-  remembers another's versions ignores lower ones, and repeats its old answer for an equal one.
-- **How long may a terminal stay silent?** For ever. Each unanswered message is kept whole, so that a late
-  answer can confirm it, and the record grows with every change that a silent terminal misses. The
-  alternative is to keep the last few, and have an answer about an older one cost a replacement.
-- **Who delivers the messages?** Something else does. This program can't tell whether a message has
-  been picked up, so it counts as sent from the moment that it's recorded.
-- **Will record.bin ever be restored from a backup?** An answer names only a version, so rule 7 holds
-  only for versions that are in the record, the outbox or the answers. README.md's steps cover those. An
-  unanswered version can still be used again, and its answer then confirms the wrong settings, if the
-  outbox is lost or restored too, or if its terminal was out of settings.json at the last run. Ruling
-  that out would need terminals to echo a checksum of their settings, or versions to come from the clock.
-  Starting afresh also forgets the terminals that are out of settings.json, and skips their answers.
-
 ## Rules that must always hold
 1. A terminal's desired settings are its own, then its store's, then its chain's.
 2. Applying an update to its stated starting version gives exactly the desired settings.
@@ -36,6 +9,12 @@
 5. A late or repeated acknowledgment never moves the record backward.
 6. Settings declared as a group always travel together.
 7. No message goes out before it's on record, and no version number is used for two messages.
+8. A terminal that a run found missing from settings.json never counts as up to date until it confirms a
+   message sent after that.
+9. A message is forgotten only through an answer, or with its terminal left in doubt.
+10. The record stops growing for a terminal that never answers, however many changes it misses.
+
+The owner accepts two limits on these, which README.md gives under "Two limits".
 
 ## Other rules that a user would notice
 - A terminal's condition is known if it has confirmed a version, has refused every message since, and
@@ -43,13 +22,27 @@
 - A terminal is in doubt after `wrong_base`, `resend`, an answer or a line of the outbox with a version
   beyond its last, or both `applied` and a refusal for one version, in either order. That ends when it
   confirms a message that's newer than that.
+- A run puts in doubt every terminal that's on record and out of settings.json, as `resend` does. Moving
+  between stores doesn't count.
+- `resend` takes any id that's in settings.json or on record, and counts those in settings.json. Each
+  other id gets one line after that, in the order first given. An id in neither place is refused, and
+  nothing changes.
+- After a run, each terminal on record has at most four unanswered messages, its newest. The run lets
+  older ones go once it has read the answers, and the terminal is in doubt until it confirms a newer one.
+- An answer about a message that was let go gives no warning, confirms nothing and isn't counted as a
+  refusal. `show` doesn't list the message.
+- WAITING SINCE, and the order in `status`, go by the earliest message since the confirmed one, even if it
+  was let go.
+- A message counts as sent from the moment that it's recorded, whether or not it has been picked up.
 - A refused message is tried again under a new version, once for each refusal, and with no limit.
+  The retry has the rejected setting in it again, so that holds up the terminal's others.
 - A rejection counts once for each message. `status` counts those since a terminal's confirmed version,
   even of a setting that the vendor has withdrawn, until the terminal is up to date.
 - `status` cuts a rejection's reason, and each name in it, at 200 bytes. `show` prints them whole.
 - `status` and `show` compare the record with settings.json as it is now, even if no run has seen it.
 - A line of acknowledgments is skipped, with a warning at each run that reads it, if it can't be
-  understood, names an unknown terminal, or has a version over a million beyond the terminal's last.
+  understood (even if only its reason is malformed), names an unknown terminal, or has a version over a
+  million beyond the terminal's last.
 - A run reads the outbox before it replaces it. A line there that can't be understood, or has such a
   version, is skipped with a warning too.
 - Any mistake in settings.json stops the command, including a setting that isn't in `names` or is in two

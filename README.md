@@ -59,7 +59,8 @@ Put back a backup of record.bin alone, repeat any `resend` since the backup, and
 answer since then. Terminals that were sent anything in between get a replacement.
 
 With no backup, start afresh. Turn the outbox into answers first, and give the run those and all the old
-ones. Every terminal gets a replacement.
+ones. Every terminal gets a replacement. Those that are out of settings.json are forgotten, and their
+answers are skipped.
 
     sed 's/,"kind":.*/,"result":"wrong_base"}/' outbox.jsonl >> unanswered.jsonl
     rm -f record.bin outbox.jsonl
@@ -72,6 +73,16 @@ ones. Every terminal gets a replacement.
 - Act on a message only if its version is above all that it has seen. Given the latest one again, repeat
   the answer, which may have been lost.
 - Forget its versions before it takes over another terminal's id.
+
+## Two limits
+
+- **A reset that nobody reports goes unnoticed.** If nobody runs `resend`, and no run finds the terminal
+  out of settings.json, it can sit on factory settings and count as up to date. That lasts until one of
+  its answers shows the reset, usually at its next change.
+- **A version can be used again after record.bin is restored or lost,** if the outbox is lost or restored
+  along with it, or if the terminal was out of settings.json at the last run. Then nothing shows that an
+  unanswered message had that version. A late answer to it confirms the new message, and the terminal
+  can count as up to date on settings that it never got.
 
 ## What's proved, and what's only tested
 
