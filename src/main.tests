@@ -108,6 +108,21 @@ test "a terminal's answer counts while it's out of the fleet" with scenarios {
   })
 }
 
+test "a terminal that's back from repair gets a replacement" with scenarios {
+  with_example(() => {
+    settle()
+    edit_settings(`"T1": {},`, "")
+    run_with("")
+    edit_settings(`"T2":`, `"T1": {}, "T2":`)
+    expect run_command("status").stdout.starts_with("Up to date: 2 of 3 terminals.")
+    run_with(ack("T1", 1))
+    [line] = outbox_text().lines() else panic("one message is owed")
+    expect line.starts_with(`{"terminal":"T1","version":2,"kind":"replace"`)
+    run_with(ack("T1", 2))
+    expect outbox_text() == ""
+  })
+}
+
 test "a damaged or lost record stops the run" with scenarios {
   with_example(() => {
     expect run_command("run").exit_code == 0
@@ -464,6 +479,29 @@ test "resend gets a replacement to a terminal, whatever it confirmed before" wit
     expect line.starts_with(`{"terminal":"T1","version":2,"kind":"replace"`)
     run_with(ack("T1", 2))
     expect outbox_text() == ""
+  })
+}
+
+test "resend takes a terminal that's on record and out of settings.json" with scenarios {
+  with_example(() => {
+    settle()
+    edit_settings(`"T1": {},`, "")
+    edit_settings(`"T3": {}`, `"T4": {}`)
+    saved = read_file_bytes("record.bin")
+    expect run_command("resend T1 T2 T9") == refusal("settings.json has no terminal T9")
+    expect read_file_bytes("record.bin") == saved
+    expect run_command("resend T3 T2 T1 T4 T3 T2") == CommandResult {
+      stdout: """
+        The next run sends 2 replacements.
+        T3 is out of settings.json, and gets a replacement when it's back.
+        T1 is out of settings.json, and gets a replacement when it's back.
+
+        """,
+    }
+
+    // No run has found them missing, so this is all resend's doing.
+    write_file("settings.json", example)
+    expect run_command("run").stdout.ends_with("Outbox: 0 updates, 3 replacements.\n")
   })
 }
 
