@@ -63,6 +63,13 @@ claim before folder.save_outbox(_, outbox) {
     and saved.serves(fleet, outbox)
 }
 
+// A run vouches for no terminal that it found missing from the settings.
+claim before folder.save_outbox(_, _) {
+  last folder.load_fleet returned fleet
+    and last folder.save_record(_, saved) returned _
+    and saved.doubts_all_outside(fleet)
+}
+
 fn run(dir: Path, ack_files: [cli.FileOrDash]) -> u8 {
   claim if succeeds { folder.save_outbox returned _ }
   claim before folder.save_record(_, saved) {

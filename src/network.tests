@@ -22,6 +22,8 @@ type Step =
   | lose_answers  // Loses every answer so far, for good.
   | reset(Id)     // Resets a terminal, and runs `resend`.
   | reset_silently(Id)
+  | take_out(Id)  // Takes a terminal out of settings.json.
+  | put_back(Id)
   | back_up
   | restore  // Puts back the last backup of record.bin, and goes on as README.md says to.
 
@@ -52,6 +54,8 @@ data Backup { record: List<u8>, last_versions: Map<Id, Int>, resent_since: Set<I
 data World {
   layers: Map<(Level, Name), Int?> = Map(),
   is_grouped: Bool = true,  // Whether a and b are a group.
+  taken_out: Set<Id> = Set(),
+  missing: Set<Id> = Set(),  // Those that were out of settings.json at the last run.
   devices: Map<Id, Device> = Map.of(Id.all, id => (id, Device {})),
   outbox: Map<Id, Text> = Map(),
   messages: Map<(Id, Int), Text> = Map(),
@@ -59,7 +63,7 @@ data World {
   answers: List<Answer> = [],
   inbox: List<Answer> = [],
   heard: List<Answer> = [],  // All that runs have been given.
-  // The last version that was written before a `resend`, or that a restore lost.
+  // The last version that was written before a `resend` or an absence, or that a restore lost.
   doubted: Map<Id, Int> = Map(),
   backup: Backup? = none,
 }
@@ -88,9 +92,14 @@ fn World.layer_json(self, level: Level) -> Text {
   "\"settings\":\{{members.join(",")}}"
 }
 
+fn World.terminals_json(self, id: Id) -> Text {
+  if @taken_out.has(id) { return `"terminals":{}` }
+  "\"terminals\":\{\"{id.name}\":\{{@layer_json(:terminal(id))}}}"
+}
+
 fn World.write_settings(self) {
-  near = "\{{@layer_json(:store)},\"terminals\":\{\"near\":\{{@layer_json(:terminal(:near))}}}}"
-  far = "\{\"terminals\":\{\"far\":\{{@layer_json(:terminal(:far))}}}}"
+  near = "\{{@layer_json(:store)},{@terminals_json(:near)}}"
+  far = "\{{@terminals_json(:far)}}"
   chain = "\{{@layer_json(:chain)},\"stores\":\{\"S\":{near},\"R\":{far}}}"
   groups = if @is_grouped { `{"g":["a","b"]}` } else { `{}` }
   write_file(
@@ -118,11 +127,18 @@ fn World.run(edit self) {
     if message.at("kind").text() == "update" { @check_update(id, message.root()) }
   }
 
-  for id, device in @devices {
+  @missing = @taken_out
+  for id in Id.all {
+    if @missing.has(id) {
+      expect not @outbox.has(id)
+      @doubt(id)
+      continue
+    }
+
     expect @outbox.has(id) == not @is_known_to_hold_desired(id)
 
     // A terminal that's owed nothing really has what's desired.
-    expect @outbox.has(id) or device.settings == @desired(id) or @has_hidden_reset(id)
+    expect @outbox.has(id) or @devices[id].settings == @desired(id) or @has_hidden_reset(id)
   }
 }
 
@@ -213,12 +229,22 @@ fn Device.reset(edit self, is_reported: Bool) {
 
 fn World.resend(edit self, id: Id) {
   expect run_command("resend {id.name}").exit_code == 0
+  @doubt(id)
+}
+
+// The command has been shown that the terminal may hold anything.
+fn World.doubt(edit self, id: Id) {
   @doubted[id] = @last_written(id)
+  @devices[id].is_reset_reported = true
   if edit @backup is some(backup) { backup.resent_since.add(id) }
 }
 
 fn World.restore(edit self) {
   backup = @backup else panic("a story begins with a backup")
+
+  // This is one of README.md's two limits: no outbox has the versions that the backup lacks.
+  if @missing.any(id => @last_written(id) > backup.last_versions[id]) { return }
+
   write_file("record.bin", backup.record)
   for id, version in backup.last_versions {
     if @last_written(id) > version { @doubted[id] = @last_written(id) }
@@ -247,7 +273,9 @@ fn World.play(edit self, step: Step) {
       @devices[id].reset(is_reported: true)
       @resend(id)
     }
-    :reset_silently(id) => @devices[id].reset(is_reported: false)
+    :reset_silently(id) => @devices[id].reset(is_reported: @missing.has(id))
+    :take_out(id) => @taken_out.add(id)
+    :put_back(id) => @taken_out.swap_remove(id)
     :back_up => @backup = Backup {
       record: read_file_bytes("record.bin") else panic("there's a record"),
       last_versions: Map.of(Id.all, id => (id, @last_written(id))),
@@ -278,6 +306,7 @@ fn World.exchange(edit self) {
 
 // With the network mended, one message is enough for each terminal, once its refusal is heard.
 fn World.catch_up(edit self) {
+  @taken_out.clear()
   @play(:answer_all)
   @run()
 

@@ -104,6 +104,13 @@ pub spec fn Record.awaits(self, outbox: Outbox) -> Bool {
   }
 }
 
+// A terminal that's out of the fleet is in doubt until it confirms a message that's yet to be sent.
+pub spec fn Record.doubts_all_outside(self, fleet: Fleet) -> Bool {
+  every id, history in @histories {
+    fleet.terminals.has(id) or history.doubted_version == history.last_version
+  }
+}
+
 spec fn Record.confirmed_by(self, id: Text) -> Confirmed? {
   if @histories.has(id) { @histories[id].confirmed } else { none }
 }
