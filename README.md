@@ -23,7 +23,7 @@ and any other gets a complete replacement. Delivering the messages is another pr
 | `run [ACKS...]` | Reads acknowledgments from these files (`-` is standard input), and writes outbox.jsonl |
 | `status` | Lists the terminals that lag, longest wait first, and the settings that they've rejected |
 | `show TERMINAL` | Compares a terminal's desired and confirmed settings, and lists its messages since |
-| `resend TERMINAL...` | Has the next run send a replacement. Use it when a terminal is reset or swapped |
+| `resend TERMINAL...` | Has the next run send a replacement. Use it when a terminal is reset or swapped, even if it's out of settings.json |
 
 They work in the current folder, or the one after `--dir`. The exit code is 0 for success, 1 if a run
 finished but skipped some lines, and 2 for an error. It's safe to run again after any of them.
@@ -33,7 +33,8 @@ finished but skipped some lines, and 2 for an error. It's safe to run again afte
 **settings.json** is the vendor's, as in [example/settings.json](example/settings.json). `names` lists
 every setting, and `groups` those that travel together. `chains` have `stores`, which have
 `terminals`, and each of the three may have `settings`. The most specific one wins. A value is any
-JSON, and `null` takes away an inherited setting.
+JSON, and `null` takes away an inherited setting. A terminal that a run finds missing from it, as during
+a repair, gets a replacement when it's back.
 
 **outbox.jsonl** has one line for each terminal that's owed something. A message stays there until
 it's answered or outdated.
@@ -55,8 +56,9 @@ given the same growing file.
 An answer names only a version, so the program has to learn of every version that's in use. The answered
 ones are in the acknowledgments, and the rest in outbox.jsonl, so **keep the outbox as it is**.
 
-Put back a backup of record.bin alone, repeat any `resend` since the backup, and give the first run every
-answer since then. Terminals that were sent anything in between get a replacement.
+Put back a backup of record.bin alone. Repeat any `resend` since the backup, and `resend` any terminal that
+has been out of settings.json since then. Give the first run every answer since the backup. Terminals that
+were sent anything in between get a replacement.
 
 With no backup, start afresh. Turn the outbox into answers first, and give the run those and all the old
 ones. Every terminal gets a replacement. Those that are out of settings.json are forgotten, and their
@@ -96,6 +98,7 @@ Most of the terms that the claims use are in [src/rules.stet](src/rules.stet).
   setting but those that changed and their groups.
 - A terminal gets an update, or nothing, only if no other message is unanswered and it isn't in doubt.
   It gets nothing only if it has confirmed the desired settings.
+- Every terminal that's on record and out of the settings is in doubt, up to its last version.
 - The outbox is written only after a record with those messages in it has been saved.
 
 **Proved of every record that a command saves:**

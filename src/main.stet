@@ -88,6 +88,7 @@ fn run(dir: Path, ack_files: [cli.FileOrDash]) -> u8 {
   }
 
   skipped += read_outbox(edit record, dir)
+  record.doubt_missing(fleet)
   outbox = record.prepare(fleet, Clock.now())
   folder.save_record(dir, record)
   folder.save_outbox(dir, outbox)
@@ -161,14 +162,12 @@ fn resend(dir: Path, ids: [Text]) {
   fleet = folder.load_fleet(dir)
   var record = folder.load_record(dir)
   for id in ids {
-    if not fleet.terminals.has(id) { fail NoSuchTerminal { id } }
+    if not record.knows(fleet, id) { fail NoSuchTerminal { id } }
     record.doubt(id)
   }
 
   folder.save_record(dir, record)
-  io.write_stdout(
-    "The next run sends {Set.of(ids).size.with_noun("replacement", "replacements")}.\n"
-  )
+  io.write_stdout(reports.resend_summary(fleet, Set.of(ids)))
 }
 
 fn status(dir: Path) {

@@ -104,7 +104,9 @@ test "a terminal's answer counts while it's out of the fleet" with scenarios {
     run_with(ack("T3", 1))
     edit_settings(`"T4": {}`, `"T3": {}`)
     run_with(ack("T1", 1) + ack("T2", 1))
-    expect outbox_text() == ""
+    expect run_command("show T3").stdout.contains("Confirmed  1 (in doubt)\n")
+    [line] = outbox_text().lines() else panic("one message is owed")
+    expect line.starts_with(`{"terminal":"T3","version":2,"kind":"replace"`)
   })
 }
 
@@ -120,6 +122,15 @@ test "a terminal that's back from repair gets a replacement" with scenarios {
     expect line.starts_with(`{"terminal":"T1","version":2,"kind":"replace"`)
     run_with(ack("T1", 2))
     expect outbox_text() == ""
+  })
+}
+
+test "a terminal that moves to another store isn't doubted" with scenarios {
+  with_example(() => {
+    settle()
+    edit_settings(`"T1": {},`, "")
+    edit_settings(`"T3": {}`, `"T1": {}, "T3": {}`)
+    expect run_command("run").stdout.ends_with("Outbox: 1 update, 0 replacements.\n")
   })
 }
 
@@ -502,6 +513,15 @@ test "resend takes a terminal that's on record and out of settings.json" with sc
     // No run has found them missing, so this is all resend's doing.
     write_file("settings.json", example)
     expect run_command("run").stdout.ends_with("Outbox: 0 updates, 3 replacements.\n")
+  })
+}
+
+test "resend disarms the control characters in an id" with scenarios {
+  with_example(() => {
+    edit_settings(`"T3"`, `"T\u001b3"`)
+    run_with("")
+    write_file("settings.json", example)
+    expect run_command("resend T\u{1b}3").stdout.lines()[1].starts_with("T�3 is out of")
   })
 }
 

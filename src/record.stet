@@ -36,6 +36,10 @@ pub fn Record.new() -> Record { Record {} }
 
 pub fn Record.history_of(self, id: Str) -> History { @histories.get(id) else History.new() }
 
+pub fn Record.knows(self, fleet: Fleet, id: Str) -> Bool {
+  @histories.has(id) or fleet.terminals.has(id)
+}
+
 // No terminal's history is dropped or moves backward, and no version is used again.
 pub spec fn Record.grew_from(self, earlier: Record) -> Bool {
   every id, was in earlier.histories {
@@ -57,6 +61,10 @@ pub fn Record.prepare(edit self, fleet: Fleet, now: Moment) -> Outbox {
 
   claim every id: Text {
     rules.only_records((old self).history_of(id), @history_of(id), result.get(id))
+  }
+
+  claim every id: Text {
+    fleet.terminals.has(id) or identical(@histories.get(id), (old @histories).get(id))
   }
 
   var outbox = Outbox()
@@ -143,7 +151,7 @@ pub fn Record.acknowledge(edit self, fleet: Fleet, ack: Acknowledgment) {
   }
 
   id = ack.terminal
-  if not (@histories.has(id) or fleet.terminals.has(id)) { fail Stray.unknown_terminal }
+  if not @knows(fleet, id) { fail Stray.unknown_terminal }
   edit history = @histories.get_or_insert(id, History.new())
   if ack.version - history.last_version > max_version_leap { fail Stray.absurd_version }
   history.acknowledge(ack.version, ack.answer)
@@ -179,4 +187,14 @@ pub fn Record.doubt(edit self, id: Text) {
   }
 
   if edit @histories.get(id) is some(history) { history.doubt() }
+}
+
+// A terminal that's out of the fleet may be reset before it's back, as it often is by a repair.
+pub fn Record.doubt_missing(edit self, fleet: Fleet) {
+  claim @doubts_all_outside(fleet)
+  claim every id, _ in fleet.terminals { identical(@histories.get(id), (old @histories).get(id)) }
+
+  for id, edit history in @histories {
+    if not fleet.terminals.has(id) { history.doubt() }
+  }
 }

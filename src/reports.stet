@@ -1,5 +1,6 @@
-// What people read. Text from outside always goes through `format_table`, which disarms control
-// characters.
+// What people read. Text from outside always goes through `format_table` or
+// `replace_control_chars`, which disarm control characters.
+import printf
 import time
 import unicode
 import ./fleet { Fleet, Terminal }
@@ -15,6 +16,18 @@ pub fn run_summary(fleet: Fleet, outbox: Outbox) -> Text {
     (outbox.size - updates).with_noun("replacement", "replacements"),
   ]
   "{headline(fleet, outbox.size)}\nOutbox: {owed.join(", ")}.\n"
+}
+
+pub fn resend_summary(fleet: Fleet, ids: Set<Text>) -> Text {
+  missing = ids.keys().filter(id => not fleet.terminals.has(id))
+  var text =
+    "The next run sends {(ids.size - missing.size).with_noun("replacement", "replacements")}.\n"
+  for id in missing {
+    name = printf.replace_control_chars(id)
+    text += "{name} is out of settings.json, and gets a replacement when it's back.\n"
+  }
+
+  text
 }
 
 pub fn status(fleet: Fleet, record: Record) -> Text {
