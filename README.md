@@ -107,6 +107,10 @@ Most of the terms that the claims use are in [src/rules.stet](src/rules.stet).
   down, and no version that was in use is given to another message.
 - It has taken in no answer but those that were read, and all of them before any new message was numbered.
   After `resend`, it doubts all that those terminals were sent.
+- A terminal's confirmed version is the one that was loaded, or one that a line just read says it applied.
+- An unanswered message that was loaded is still there, unless a line just read refuses it, or the terminal
+  has confirmed it or a newer one, or is in doubt up to that version. This and the last hold whatever code
+  runs between loading and saving. `status` and `show` judge by the record just as it was loaded.
 - Its bytes read back as the same record. A command starts from an empty one only if it found neither a
   record nor an outbox.
 

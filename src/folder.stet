@@ -61,14 +61,22 @@ pub fn save_outbox(dir: Path, outbox: Outbox) {
 // Passes on the lines that the last run left, if there was one.
 pub fn each_outbox_line(dir: Path, handle: fn(Int, [u8])) {
   path: Path = "{dir}/outbox.jsonl"
-  if io.exists(path) { each_line(path, handle) }
+  if not io.exists(path) { return }
+  for (number, line) in lines(path) { handle(number, line) }
 }
 
-// Passes on each line that isn't blank, with its number. A path of none is standard input.
-pub fn each_line(path: Path?, handle: fn(Int, [u8])) {
-  var number = 0
-  io.reader_or_stdin(path).each_line(line => {
-    number += 1
-    if not line.trim().is_empty() { handle(number, line) }
-  })
+// The lines of a file that aren't blank, each with its number.
+pub program_only unique type Lines { reader: io.Reader, number: Int = 0 }
+
+// A path of none is standard input.
+pub fn lines(path: Path?) -> Lines { Lines { reader: io.reader_or_stdin(path) } }
+
+pub Lines is Iterator {
+  fn next(edit self) -> (Int, List<u8>)? fails io.Error {
+    loop {
+      line = try @reader.read_line()
+      @number += 1
+      if not line.trim().is_empty() { return (@number, line) }
+    }
+  }
 }

@@ -6,6 +6,8 @@ import json
 import system
 import ./fleet { Fleet }
 import ./folder
+import ./history { History }
+import ./lag
 import ./record { Record, Stray }
 import ./reports
 import ./wire
@@ -37,9 +39,53 @@ claim before folder.save_record(_, saved) {
   last folder.load_record returned loaded and saved.grew_from(loaded)
 }
 
+// Whatever code lies between loading and saving, it takes an answer to confirm a message, and an
+// answer or a doubt to forget one.
+claim before folder.save_record(_, saved) {
+  last folder.load_record returned loaded and is_explained_by_answers(loaded, saved)
+}
+
+spec fn is_explained_by_answers(was: Record, now: Record) -> Bool {
+  confirms_only_by_answer(was, now) and forgets_only_by_answer_or_doubt(was, now)
+}
+
+spec fn confirms_only_by_answer(was: Record, now: Record) -> Bool {
+  every id: Text {
+    version = now.history_of(id).confirmed_version()
+    version == was.history_of(id).confirmed_version() or was_applied(id, version)
+  }
+}
+
+spec fn forgets_only_by_answer_or_doubt(was: Record, now: Record) -> Bool {
+  every id: Text, version: Int {
+    history = now.history_of(id)
+    if was.history_of(id).awaited.has(version) and not history.awaited.has(version) {
+      was_refused(id, version)
+        or version <= history.confirmed_version()
+        or version <= history.doubted_version
+    }
+  }
+}
+
+spec fn was_applied(id: Text, version: Int) -> Bool {
+  any wire.parse_acknowledgment(_) returned ack {
+    ack.terminal == id and ack.version == version and ack.answer is :applied
+  }
+}
+
+spec fn was_refused(id: Text, version: Int) -> Bool {
+  any wire.parse_acknowledgment(_) returned ack {
+    ack.terminal == id and ack.version == version and ack.answer is not :applied
+  }
+}
+
 // The record takes in no answer but one that was just read, so sending can't confirm anything.
 claim before Record.acknowledge(_, _, ack) {
   last wire.parse_acknowledgment returned parsed and identical(parsed, ack)
+}
+
+claim before wire.parse_acknowledgment(line) {
+  last folder.Lines.next returned some((_, read_line)) and line == read_line
 }
 
 // Messages are numbered only after every version that's in use has been heard of. Otherwise an old
@@ -76,6 +122,10 @@ fn run(dir: Path, ack_files: [cli.FileOrDash]) -> u8 {
     last folder.load_record returned loaded and saved.grew_from(loaded)
   }
 
+  claim before folder.save_record(_, saved) {
+    last folder.load_record returned loaded and is_explained_by_answers(loaded, saved)
+  }
+
   _lock = folder.lock(dir)
   fleet = folder.load_fleet(dir)
   var record = folder.load_record(dir)
@@ -83,6 +133,7 @@ fn run(dir: Path, ack_files: [cli.FileOrDash]) -> u8 {
   var skipped = 0
   for file in ack_files {
     invariant record.grew_from(loaded)
+    invariant is_explained_by_answers(loaded, record)
 
     skipped += read_acknowledgments(edit record, fleet, file)
   }
@@ -99,10 +150,12 @@ fn run(dir: Path, ack_files: [cli.FileOrDash]) -> u8 {
 // Returns how many lines it skipped. One terminal's bad line mustn't hold up the whole fleet.
 fn read_acknowledgments(edit record: Record, fleet: Fleet, file: cli.FileOrDash) -> Int {
   claim record.grew_from(old record)
+  claim is_explained_by_answers(old record, record)
 
   var skipped = 0
-  folder.each_line(file.path(), (number, line) => {
+  for (number, line) in folder.lines(file.path()) {
     invariant record.grew_from(old record)
+    invariant is_explained_by_answers(old record, record)
 
     record.acknowledge(fleet, wire.parse_acknowledgment(line)) catch failure {
       why: Text = match failure {
@@ -113,7 +166,7 @@ fn read_acknowledgments(edit record: Record, fleet: Fleet, file: cli.FileOrDash)
       warn_of_skipped_line(file.text(), number, why)
       skipped += 1
     }
-  })
+  }
 
   skipped
 }
@@ -122,10 +175,12 @@ fn read_acknowledgments(edit record: Record, fleet: Fleet, file: cli.FileOrDash)
 // messages, and until they're answered, only the outbox shows that their versions are in use.
 fn read_outbox(edit record: Record, dir: Path) -> Int {
   claim record.grew_from(old record)
+  claim record.settles_nothing_of(old record)
 
   var skipped = 0
   folder.each_outbox_line(dir, (number, line) => {
     invariant record.grew_from(old record)
+    invariant record.settles_nothing_of(old record)
 
     record.reserve(wire.parse_offer(line)) catch failure {
       why: Text = match failure {
@@ -171,10 +226,19 @@ fn resend(dir: Path, ids: [Text]) {
 }
 
 fn status(dir: Path) {
+  // It judges by the record as it was saved, with nothing forgotten or assumed.
+  claim before lag.laggards(_, record) {
+    last folder.load_record returned loaded and identical(record, loaded)
+  }
+
   io.write_stdout(reports.status(folder.load_fleet(dir), folder.load_record(dir)))
 }
 
 fn show(dir: Path, id: Str) {
+  claim before History.need(history, _, _) {
+    last folder.load_record returned loaded and identical(history, loaded.history_of(id))
+  }
+
   fleet = folder.load_fleet(dir)
   terminal = fleet.terminals.get(id) else fail NoSuchTerminal { id }
   history = folder.load_record(dir).history_of(id)

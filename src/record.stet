@@ -8,11 +8,7 @@ import ./rules
 pub type Record { pub readonly histories: Map<Text, History> = Map() }
   claim every method { @grew_from(old self) }
   // Only an answer confirms a message, or ends the wait for one.
-  claim every method except [acknowledge] {
-    every id: Text {
-      rules.settles_nothing((old self).history_of(id), @history_of(id))
-    }
-  }
+  claim every method except [acknowledge] { @settles_nothing_of(old self) }
 
 pub Record is Bytes { is_saved = true }
 
@@ -46,6 +42,12 @@ pub spec fn Record.grew_from(self, earlier: Record) -> Bool {
     @histories.has(id)
       and @histories[id].confirmed_version() >= was.confirmed_version()
       and rules.grew_from(was, @histories[id])
+  }
+}
+
+pub spec fn Record.settles_nothing_of(self, earlier: Record) -> Bool {
+  every id: Text {
+    rules.settles_nothing(earlier.history_of(id), @history_of(id))
   }
 }
 
