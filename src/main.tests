@@ -525,6 +525,28 @@ test "resend disarms the control characters in an id" with scenarios {
   })
 }
 
+// Runs once for each number in this range, with that in T3's footer. An hour passes before each.
+fn change_footer(first: Int, last: Int) {
+  for number in first..=last {
+    move_clock(1h)
+    write_file("settings.json", example.replace("Merci !", "Merci {number.zero_pad(2)}"))
+    run_with("")
+  }
+}
+
+fn record_size() -> Int {
+  (read_file_bytes("record.bin") else panic("there's a record")).size
+}
+
+test "the record stops growing for a terminal that never answers" with scenarios {
+  with_example(() => {
+    change_footer(1, 10)
+    size = record_size()
+    change_footer(11, 40)
+    expect record_size() == size
+  })
+}
+
 // Leaves answers in two files, which confirm T1 and call for a new replacement to T2 and a new
 // update to T3. Those two are waiting already, so `status` doesn't depend on when the next run
 // happens.
