@@ -116,6 +116,11 @@ claim before folder.save_outbox(_, _) {
     and saved.doubts_all_outside(fleet)
 }
 
+// However many changes a terminal misses, a run leaves few of its messages on record.
+claim before folder.save_outbox(_, _) {
+  last folder.save_record(_, saved) returned _ and saved.awaits_few()
+}
+
 fn run(dir: Path, ack_files: [cli.FileOrDash]) -> u8 {
   claim if succeeds { folder.save_outbox returned _ }
   claim before folder.save_record(_, saved) {

@@ -9,6 +9,8 @@ type Name = a | b | c
 type Id = near | far
 type Level = chain | store | terminal(Id)  // `far` is in a second store, which sets nothing.
 type Small = Int where 0 <= it <= 2
+type Reaction = misses | applies | rejects
+type Reactions = List<Reaction> where it.size <= 7
 
 type Step =
   | set(Level, Name, Small?)
@@ -19,8 +21,9 @@ type Step =
   | redeliver(u8, Name?)  // Does the same with any message that was ever in the outbox.
   | answer(u8)            // Passes on any answer that was ever given.
   | answer_all
-  | lose_answers  // Loses every answer so far, for good.
-  | reset(Id)     // Resets a terminal, and runs `resend`.
+  | lose_answers          // Loses every answer so far, for good.
+  | churn(Id, Reactions)  // Sends a change for each reaction, hears no answer, and undoes them.
+  | reset(Id)             // Resets a terminal, and runs `resend`.
   | reset_silently(Id)
   | take_out(Id)  // Takes a terminal out of settings.json.
   | put_back(Id)
@@ -63,7 +66,8 @@ data World {
   answers: List<Answer> = [],
   inbox: List<Answer> = [],
   heard: List<Answer> = [],  // All that runs have been given.
-  // The last version that was written before a `resend` or an absence, or that a restore lost.
+  // The last version that was written before a `resend` or an absence, or that was let go, or that
+  // a restore lost.
   doubted: Map<Id, Int> = Map(),
   backup: Backup? = none,
 }
@@ -129,6 +133,7 @@ fn World.run(edit self) {
 
   @missing = @taken_out
   for id in Id.all {
+    @let_go(id)
     if @missing.has(id) {
       expect not @outbox.has(id)
       @doubt(id)
@@ -144,6 +149,18 @@ fn World.run(edit self) {
 
 fn World.last_written(self, id: Id) -> Int {
   @messages.filter_map(((to, version), _) => if to == id { version } else { none }).max() else 0
+}
+
+// All but a terminal's four newest unanswered messages are let go, which puts it in doubt.
+fn World.let_go(edit self, id: Id) {
+  answers = @heard.filter(answer => answer.id == id)
+  applied = answers.filter(answer => answer.outcome == "applied").map(answer => answer.version)
+  held = applied.max() else 0
+  var unanswered = 0
+  for version in reverse (held + 1)..=@last_written(id) {
+    if not answers.any(answer => answer.version == version) { unanswered += 1 }
+    if unanswered > 4 { @doubted[id] = max(@doubted.get(id) else 0, version) }
+  }
 }
 
 // Going by the answers that were heard, it applied the desired settings and rejected all since.
@@ -255,6 +272,21 @@ fn World.restore(edit self) {
   @run()
 }
 
+fn World.churn(edit self, id: Id, reactions: [Reaction]) {
+  layers = @layers
+  for index, reaction in reactions {
+    @layers[(:terminal(id), :c)] = 10 + index
+    @run()
+    match reaction {
+      :misses => {}
+      :applies => @play(:connect(id, none))
+      :rejects => @play(:connect(id, :c))
+    }
+  }
+
+  @layers = layers
+}
+
 fn World.play(edit self, step: Step) {
   match step {
     :set(level, name, value) => @layers[(level, name)] = value
@@ -269,6 +301,7 @@ fn World.play(edit self, step: Step) {
     :answer(pick) => if not @answers.is_empty() { @inbox.push(@answers[Int(pick) % @answers.size]) }
     :answer_all => @inbox.extend(@answers.reversed())
     :lose_answers => @answers.clear()
+    :churn(id, reactions) => @churn(id, reactions)
     :reset(id) => {
       @devices[id].reset(is_reported: true)
       @resend(id)
@@ -387,4 +420,10 @@ test "a terminal may be reset between two deliveries of one message" with scenar
   ])
 
   play_story(steps, runs_often: false)
+}
+
+test "a terminal may have done anything with a message that was let go" with scenarios {
+  var reactions: List<Reaction> = [each(Reaction.all)]
+  reactions.grow_by(each(3, 4), :rejects)
+  play_story([:churn(:near, reactions), :answer_all, :run], runs_often: false)
 }

@@ -114,6 +114,11 @@ pub spec fn Record.awaits(self, outbox: Outbox) -> Bool {
   }
 }
 
+// The limit is written out, so that a slip in the code's constant can't move it.
+pub spec fn Record.awaits_few(self) -> Bool {
+  every _, history in @histories { history.awaited.size <= 4 }
+}
+
 // A terminal that's out of the fleet is in doubt until it confirms a message that's yet to be sent.
 pub spec fn Record.doubts_all_outside(self, fleet: Fleet) -> Bool {
   every id, history in @histories {
