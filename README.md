@@ -49,7 +49,9 @@ given the same growing file.
     {"terminal":"T1","version":2,"result":"rejected","settings":["tip.presets"],"reason":"over 100%"}
     {"terminal":"T1","version":2,"result":"wrong_base"}
 
-**record.bin** is the program's own record of all that. Don't edit or remove it.
+**record.bin** is the program's own record of all that. Don't edit or remove it. It keeps each terminal's
+four newest unanswered messages. A run lets older ones go, and an answer about one of those counts for
+nothing. The terminal may have applied it, so it gets replacements until it confirms a newer one.
 
 ## If record.bin is damaged or lost
 
@@ -99,6 +101,7 @@ Most of the terms that the claims use are in [src/rules.stet](src/rules.stet).
 - A terminal gets an update, or nothing, only if no other message is unanswered and it isn't in doubt.
   It gets nothing only if it has confirmed the desired settings.
 - Every terminal that's on record and out of the settings is in doubt, up to its last version.
+- No terminal on record has more than four unanswered messages.
 - The outbox is written only after a record with those messages in it has been saved.
 
 **Proved of every record that a command saves:**
@@ -118,7 +121,9 @@ Most of the terms that the claims use are in [src/rules.stet](src/rules.stet).
 
 - Given a terminal's own settings, its store's and its chain's, the most specific wins.
 - Sending confirms nothing and ends no doubt. A terminal whose condition is known gets no replacement.
-- No step but taking in an answer confirms a message, or forgets one that's unanswered.
+- No step but taking in an answer confirms a message. Only that and letting go forget an unanswered one.
+- Letting go keeps a terminal's four newest unanswered messages, or all if it has fewer. It puts the
+  terminal in doubt up to the newest of the others, and no further.
 - A version from the old outbox that's beyond the terminal's last, by at most a million, becomes its last
   and puts it in doubt. One that isn't beyond it changes nothing.
 - An answer is taken in exactly if its terminal is in settings.json or on record, and its version is at
@@ -138,12 +143,12 @@ These are only tested:
   the record.
 - The files' names, the lock, and that outbox.jsonl is replaced whole.
 - That an unanswered message keeps its version from run to run, and that terminals do catch up.
-- What `status` and `show` print, including the counts of rejections.
+- What `status` and `show` print, including the counts of rejections and how long a terminal has waited.
 
 One test plays the whole command against simulated terminals, on a network that loses, repeats and
-reorders. They repeat their answers, and are reset with and without a `resend`, and record.bin is restored
-from backups. Other tests overlap two commands, or stop one with a kill, a power cut or a disk error, and
-check both the record and the outbox.
+reorders. They repeat their answers, go unheard through several changes, leave settings.json and return,
+and are reset with and without a `resend`, and record.bin is restored from backups. Other tests overlap two
+commands, or stop one with a kill, a power cut or a disk error, and check both the record and the outbox.
 
 **Checked at run time:** record.bin's checksum, and that its versions fit together, each time that it's
 read. A record from before there were checksums gets one when it's next saved.

@@ -37,6 +37,8 @@ pub type History {
   // The terminal may be at any version up to this one, whose settings we can't vouch for. That ends
   // when it confirms a later one.
   pub readonly doubted_version: Version = 0,
+  // Of the messages since the confirmed one that were let go, when the earliest was sent.
+  pub readonly let_go_since: Moment? = none,
 }
   claim @doubted_version <= @last_version
   claim version_of(@confirmed) <= @last_version
@@ -51,6 +53,8 @@ pub type History {
 pub History is Bytes
 
 pub type Need = nothing | answer | update(Update) | replacement
+
+const max_awaited = 4
 
 pub fn History.new() -> History { History {} }
 
@@ -71,7 +75,10 @@ pub fn History.is_in_doubt(self) -> Bool {
 
 // When the earliest message since the confirmed one was sent.
 pub fn History.waiting_since(self) -> Moment? {
-  (@awaited.map((_, message) => message.sent_at) + @refusals.map(refusal => refusal.sent_at)).min()
+  var times =
+    @awaited.map((_, message) => message.sent_at) + @refusals.map(refusal => refusal.sent_at)
+  if @let_go_since is some(since) { times.push(since) }
+  times.min()
 }
 
 pub fn History.need(self, desired: Settings, groups: Groups) -> Need {
@@ -124,6 +131,22 @@ pub fn History.prepare(edit self, desired: Settings, groups: Groups, now: Moment
   message
 }
 
+// Forgets all but the newest unanswered messages. The terminal may have applied one that's
+// forgotten.
+pub fn History.let_go(edit self) {
+  claim rules.lets_go(old self, self)
+
+  while @awaited.size > max_awaited {
+    invariant rules.forgets_only_oldest_with_doubt(old self, self)
+
+    oldest = @awaited.keys().min() else break
+    sent_at = @awaited[oldest].sent_at
+    @awaited.swap_remove(oldest)
+    @doubted_version = max(@doubted_version, oldest)
+    @let_go_since = min(@let_go_since else sent_at, sent_at)
+  }
+}
+
 // Stops relying on anything sent so far, as when the terminal has been reset or swapped.
 pub fn History.doubt(edit self) {
   claim identical(self, History { ..old self, doubted_version: @last_version })
@@ -154,6 +177,7 @@ pub fn History.acknowledge(edit self, version: Version, answer: Answer) {
       @confirmed = Confirmed { version, settings: message.settings }
       @awaited.retain((other, _) => other > version)
       @refusals.retain(refusal => refusal.version > version)
+      @let_go_since = none  // Those were all older than any that's awaited.
     } else if version > @confirmed_version() {
       // We don't have this version's settings, as when the terminal refused it before.
       @doubted_version = max(@doubted_version, version)

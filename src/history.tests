@@ -134,6 +134,35 @@ test "a version that was never sent confirms nothing, now or later" {
   expect history.offer(1) == "3 replaces all"
 }
 
+test "the oldest messages are let go, in whatever order the others were refused" {
+  var history = settled()
+  for a in 2..=8 { _ = history.offer(a) }
+  refused = each(2..=8)
+  history.acknowledge(refused, rejecting_a())
+  history.let_go()
+  unanswered = List.filled_by(7, i => i + 2).filter(version => version != refused)
+  expect history.awaited.keys().sorted() == unanswered[2..]
+  expect history.doubted_version == unanswered[1]
+}
+
+test "an answer about a message that was let go changes nothing" {
+  var history = settled()
+  for a in 2..=7 { _ = history.offer(a) }
+  history.let_go()
+  was = history
+  history.acknowledge(each(2, 3), each(Answer.applied, rejecting_a(), Answer.wrong_base))
+  expect history == was
+}
+
+test "confirming a message that was kept ends the doubt" {
+  var history = settled()
+  for a in 2..=6 { _ = history.offer(a) }
+  history.let_go()
+  for version in 4..=6 { history.acknowledge(version, rejecting_a()) }
+  history.acknowledge(3, :applied)
+  expect history.offer(6) == "7 changes a from 3"
+}
+
 test "an answer to a message from before the doubt doesn't end it" {
   var history = settled()
   _ = history.offer(2)

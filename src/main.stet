@@ -146,6 +146,7 @@ fn run(dir: Path, ack_files: [cli.FileOrDash]) -> u8 {
   skipped += read_outbox(edit record, dir)
   record.doubt_missing(fleet)
   outbox = record.prepare(fleet, Clock.now())
+  record.let_go()
   folder.save_record(dir, record)
   folder.save_outbox(dir, outbox)
   io.write_stdout(reports.run_summary(fleet, outbox))

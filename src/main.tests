@@ -540,10 +540,59 @@ fn record_size() -> Int {
 
 test "the record stops growing for a terminal that never answers" with scenarios {
   with_example(() => {
-    change_footer(1, 10)
+    // The versions from 24 to 255 all take the same number of bytes.
+    change_footer(1, 30)
     size = record_size()
-    change_footer(11, 40)
+    change_footer(31, 60)
     expect record_size() == size
+  })
+}
+
+test "an answer about a message that was let go is passed over in silence" with scenarios {
+  with_example(() => {
+    settle()
+    change_footer(1, 6)
+    answer = ack("T3", each(2, 3), each("applied", "rejected", "wrong_base"))
+    expect run_command("run -", input: answer) == CommandResult {
+      stdout: "Up to date: 2 of 3 terminals.\nOutbox: 0 updates, 1 replacement.\n",
+    }
+
+    shown = run_command("show T3").stdout
+    expect shown.contains("Confirmed  1 (in doubt)\n")
+    expect shown.ends_with("""
+      VERSION  SENT                  ANSWER
+      4        2027-03-01 12:00 UTC  none yet (replacement)
+      5        2027-03-01 13:00 UTC  none yet (replacement)
+      6        2027-03-01 14:00 UTC  none yet (replacement)
+      7        2027-03-01 15:00 UTC  none yet (replacement)
+
+      """)
+  })
+}
+
+test "a wait counts from a message that was let go, until a newer one is confirmed" with scenarios {
+  with_example(() => {
+    settle()
+    change_footer(1, 1)
+    move_clock(30m)
+    expect run_command("resend T1").exit_code == 0
+    run_with("")
+    change_footer(2, 7)
+    expect run_command("status").stdout == """
+      Up to date: 1 of 3 terminals.
+
+      TERMINAL  STORE             CONFIRMED     WAITING SINCE         REFUSALS  STATE
+      T3        beanery/montreal  1 (in doubt)  2027-03-01 10:00 UTC  0         version 8 is unanswered
+      T1        beanery/harbor    1 (in doubt)  2027-03-01 10:30 UTC  0         version 2 is unanswered
+
+      """
+
+    run_with(ack("T3", 5))
+    expect run_command("status").stdout.ends_with("""
+      T1        beanery/harbor    1 (in doubt)  2027-03-01 10:30 UTC  0         version 2 is unanswered
+      T3        beanery/montreal  5             2027-03-01 14:30 UTC  0         version 8 is unanswered
+
+      """)
   })
 }
 

@@ -7,8 +7,8 @@ import ./rules
 // A terminal that leaves the fleet keeps its history, so that its versions aren't used again.
 pub type Record { pub readonly histories: Map<Text, History> = Map() }
   claim every method { @grew_from(old self) }
-  // Only an answer confirms a message, or ends the wait for one.
-  claim every method except [acknowledge] { @settles_nothing_of(old self) }
+  // Only an answer confirms a message, and only that or letting it go ends the wait for one.
+  claim every method except [acknowledge, let_go] { @settles_nothing_of(old self) }
 
 pub Record is Bytes { is_saved = true }
 
@@ -108,9 +108,12 @@ pub spec fn Record.serves(self, fleet: Fleet, outbox: Outbox) -> Bool {
   }
 }
 
+// Each message is on record as its terminal's newest, and is unanswered.
 pub spec fn Record.awaits(self, outbox: Outbox) -> Bool {
   every id, message in outbox {
-    @histories.has(id) and identical(@histories[id].awaited.get(message.version), some(message))
+    @histories.has(id)
+      and identical(@histories[id].awaited.get(message.version), some(message))
+      and message.version == @histories[id].last_version
   }
 }
 
@@ -204,4 +207,19 @@ pub fn Record.doubt_missing(edit self, fleet: Fleet) {
   for id, edit history in @histories {
     if not fleet.terminals.has(id) { history.doubt() }
   }
+}
+
+// Keeps the record from growing for a terminal that never answers.
+pub fn Record.let_go(edit self) {
+  claim @awaits_few()
+  claim every id: Text { rules.lets_go((old self).history_of(id), @history_of(id)) }
+
+  // It spoils no outbox that has just been prepared.
+  claim every fleet: Fleet, outbox: Outbox {
+    if (old self).serves(fleet, outbox) and (old self).awaits(outbox) {
+      @serves(fleet, outbox) and @awaits(outbox)
+    }
+  }
+
+  for _, edit history in @histories { history.let_go() }
 }

@@ -54,13 +54,14 @@ pub spec fn is_no_more_than_needed(was: History, owed: Message?, desired: Settin
 }
 
 // Sending confirms nothing, ends no doubt and forgets no unanswered message. The message is on
-// record, and either was so already or has a number that was never used.
+// record as the newest, and either was so already or has a number that was never used.
 pub spec fn only_records(was: History, now: History, owed: Message?) -> Bool {
   identical(now.confirmed, was.confirmed)
     and now.doubted_version == was.doubted_version
     and every version: Int {
       if owed?.version == version {
         identical(now.awaited.get(version), owed)
+          and version == now.last_version
           and (version > was.last_version or identical(was.awaited.get(version), owed))
       } else {
         identical(now.awaited.get(version), was.awaited.get(version))
@@ -72,6 +73,33 @@ pub spec fn only_records(was: History, now: History, owed: Message?) -> Bool {
 pub spec fn settles_nothing(was: History, now: History) -> Bool {
   identical(now.confirmed, was.confirmed)
     and every version, message in was.awaited { identical(now.awaited.get(version), some(message)) }
+}
+
+// The four newest unanswered messages stay. The terminal is in doubt up to the newest of the
+// others, and no further than that calls for.
+pub spec fn lets_go(was: History, now: History) -> Bool {
+  now.awaited.size == min(was.awaited.size, 4) and forgets_only_oldest_with_doubt(was, now)
+}
+
+pub spec fn forgets_only_oldest_with_doubt(was: History, now: History) -> Bool {
+  now.last_version == was.last_version
+    and identical(now.confirmed, was.confirmed)
+    and identical(now.refusals, was.refusals)
+    and now.doubted_version >= was.doubted_version
+    and (now.doubted_version == was.doubted_version or is_forgotten(was, now, now.doubted_version))
+    and every version: Int {
+      if is_forgotten(was, now, version) {
+        version <= now.doubted_version
+          and version < now.last_version
+          and every kept, _ in now.awaited { kept > version }
+      } else {
+        identical(now.awaited.get(version), was.awaited.get(version))
+      }
+    }
+}
+
+spec fn is_forgotten(was: History, now: History, version: Int) -> Bool {
+  was.awaited.has(version) and not now.awaited.has(version)
 }
 
 // All that an answer about this version does to a history.
@@ -149,6 +177,7 @@ pub spec fn doubts_all(was: History, now: History) -> Bool {
     and identical(now.confirmed, was.confirmed)
     and identical(now.awaited, was.awaited)
     and identical(now.refusals, was.refusals)
+    and identical(now.let_go_since, was.let_go_since)
 }
 
 // No later message can have this version. If it wasn't on record, the terminal is in doubt.
@@ -159,6 +188,7 @@ pub spec fn reserves(was: History, now: History, version: Int) -> Bool {
     and identical(now.confirmed, was.confirmed)
     and identical(now.awaited, was.awaited)
     and identical(now.refusals, was.refusals)
+    and identical(now.let_go_since, was.let_go_since)
 }
 
 // Nothing has moved backward, and each version that was in use still means what it did.
