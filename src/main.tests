@@ -9,6 +9,11 @@ const example: [u8] = embed "../example/settings.json"
 // Saved from the example by the first release, after T1 had confirmed its first message.
 const unchecked_record: [u8] = embed "../test/unchecked_record.bin"
 
+// Saved before messages were let go. T1 and T2 confirmed version 1, with a footer of 0, and were
+// sent versions 2 to 15, with footers of 1 to 14. Then T1 rejected version 3, and T2 left
+// settings.json.
+const unlimited_record: [u8] = embed "../test/unlimited_record.bin"
+
 fn with_example(scene: fn()) {
   scenarios.run(main, autostart: false, files: [("settings.json", example)], scene)
 }
@@ -593,6 +598,105 @@ test "a wait counts from a message that was let go, until a newer one is confirm
       T3        beanery/montreal  5             2027-03-01 14:30 UTC  0         version 8 is unanswered
 
       """)
+  })
+}
+
+// Writes settings for one store that has just these terminals, each with its footer.
+fn write_footers(footers: [(Text, Int)]) {
+  terminals = footers.map(((id, footer)) => "\"{id}\":\{\"settings\":\{\"footer\":{footer}}}")
+  store = "\{\"terminals\":\{{terminals.join(",")}}}"
+  write_file(
+    "settings.json",
+    "\{\"names\":[\"footer\"],\"chains\":\{\"C\":\{\"stores\":\{\"S\":{store}}}}}",
+  )
+}
+
+// The versions that `show` lists.
+fn listed_versions(id: Str) -> List<Int> {
+  run_command("show {id}").stdout.lines().filter_map(line => line.cut(' ').0.to_int())
+}
+
+test "a run lets go of an old record's messages, in settings.json or out of it" with scenarios {
+  with_example(() => {
+    write_file("record.bin", unlimited_record)
+    write_footers([("T1", 14)])
+    expect listed_versions("T1").size == 14
+    run_with("")
+    expect outbox_text().starts_with(`{"terminal":"T1","version":15,"kind":"replace"`)
+
+    write_footers([("T1", 0), ("T2", 0)])
+    expect listed_versions("T1") == [3, 12, 13, 14, 15]
+    expect listed_versions("T2") == [12, 13, 14, 15]
+    expect run_command("status").stdout.count("1 (in doubt)  2027-01-07 23:23 UTC") == 2
+
+    // Either may still have applied a message that was let go.
+    expect_run(
+      rejections("T1", 12, 15) + rejections("T2", 12, 15),
+      "0 of 2",
+      "0 updates, 2 replacements",
+    )
+  })
+}
+
+test "a run takes in its answers before it lets messages go" with scenarios {
+  with_example(() => {
+    write_file("record.bin", unlimited_record)
+    write_footers([("T1", 14)])
+    run_with(ack("T1", 5))
+    expect run_command("show T1").stdout.contains("Confirmed  5 (in doubt)\n")
+  })
+}
+
+fn rejections(id: Str, first: Int, last: Int) -> Text {
+  var lines = ""
+  for version in first..=last {
+    lines += ack(id, version, "rejected", `,"settings":["footer"]`)
+  }
+
+  lines
+}
+
+fn expect_run(acks: Str, up_to_date: Str, outbox: Str) {
+  expect run_command("run -", input: acks)
+    == CommandResult { stdout: "Up to date: {up_to_date} terminals.\nOutbox: {outbox}.\n" }
+}
+
+// T1 and T3 go away and come back. T2 and T5 have a message let go, and T4 stops just short of
+// that.
+test "five terminals go away or stay silent, and catch up" with scenarios {
+  with_example(() => {
+    write_footers([("T1", 0), ("T2", 0), ("T3", 0), ("T4", 0), ("T5", 0)])
+    expect_run("", "0 of 5", "0 updates, 5 replacements")
+    write_footers([("T2", 1), ("T4", 1), ("T5", 1)])
+    expect_run(ack("T1", 1) + ack("T3", 1) + ack("T5", 1), "0 of 3", "1 update, 2 replacements")
+    expect run_command("resend T1 T1") == CommandResult {
+      stdout: """
+        The next run sends 0 replacements.
+        T1 is out of settings.json, and gets a replacement when it's back.
+
+        """,
+    }
+
+    write_footers([("T1", 0), ("T2", 2), ("T3", 0), ("T4", 2), ("T5", 2)])
+    expect_run("", "0 of 5", "0 updates, 5 replacements")
+    write_footers([("T1", 0), ("T2", 3), ("T3", 0), ("T4", 3), ("T5", 3)])
+    expect_run(ack("T1", 2) + ack("T3", 2), "2 of 5", "0 updates, 3 replacements")
+    write_footers([("T1", 0), ("T2", 4), ("T3", 0), ("T4", 3), ("T5", 4)])
+    expect_run("", "2 of 5", "0 updates, 3 replacements")
+    write_footers([("T1", 0), ("T2", 0), ("T3", 0), ("T4", 3), ("T5", 5)])
+    expect_run(
+      ack("T2", 1) + rejections("T2", 2, 5) + ack("T4", 1) + rejections("T4", 2, 4),
+      "2 of 5",
+      "1 update, 2 replacements",
+    )
+
+    write_footers([("T1", 0), ("T2", 0), ("T3", 0), ("T4", 3), ("T5", 0)])
+    expect_run(
+      ack("T2", 6) + ack("T4", 5) + rejections("T5", 3, 6),
+      "4 of 5",
+      "0 updates, 1 replacement",
+    )
+    expect outbox_text().starts_with(`{"terminal":"T5","version":7,"kind":"replace"`)
   })
 }
 
