@@ -151,8 +151,9 @@ and are reset with and without a `resend`, and record.bin is restored from backu
 commands, or stop one with a kill, a power cut or a disk error, and check both the record and the outbox.
 
 **Checked at run time:** record.bin's checksum, and that its versions fit together, each time that it's
-read. A record from before there were checksums gets one when it's next saved.
+read. A record from before there were checksums gets one when it's next saved. Records from earlier
+releases still open, but those releases call a newer one damaged.
 
 A run on 100,000 terminals with 19 settings each takes 1 to 3 seconds, and 1 to 2 GB of memory, if
-each has one unanswered message at most. Every further one adds about 4 KB to a run, and 6 KB to `status`.
-So 10,000 terminals that have all missed 30 changes take as much.
+each has one unanswered message at most. If they're all silent, it levels off at 3 GB and a record.bin of
+330 MB, however many changes they miss. For 1,000 terminals that's 30 MB and 3.3 MB.
