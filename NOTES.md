@@ -1,8 +1,14 @@
 # Notes
 
+## Open questions
+- Can a setting that the vendor has taken out of `names` be held? For now, yes: a terminal that keeps
+  rejecting its removal keeps it, and gets its other changes. `retry` refuses that name, so ending the hold
+  takes `resend`, or putting the name back first.
+
 ## Rules that must always hold
-1. A terminal's desired settings are its own, then its store's, then its chain's.
-2. Applying an update to its stated starting version gives exactly the desired settings.
+1. A terminal's desired settings are its own, then its store's, then its chain's, except that each held
+   bundle is, whole, as the terminal last confirmed it.
+2. Applying a replacement, or an update to its stated starting version, gives exactly the desired settings.
 3. A terminal gets a small update only when we know what it holds, and otherwise a complete
    replacement. It gets nothing only when we know that it holds what's desired.
 4. Sending never counts as confirmation.
@@ -13,6 +19,8 @@
    message sent after that.
 9. A message is forgotten only through an answer, or with its terminal left in doubt.
 10. The record stops growing for a terminal that never answers, however many changes it misses.
+11. Nothing is held unless that terminal rejected those very values in `hold_after` different messages.
+12. A terminal with a hold never counts as up to date.
 
 The owner accepts two limits on these, which README.md gives under "Two limits".
 
@@ -35,9 +43,16 @@ The owner accepts two limits on these, which README.md gives under "Two limits".
   was let go.
 - A message counts as sent from the moment that it's recorded, whether or not it has been picked up.
 - A refused message is tried again under a new version, once for each refusal, and with no limit.
-  The retry has the rejected setting in it again, so that holds up the terminal's others.
+  Until its bundle is held, the rejected setting is in it again, and blocks the terminal's others.
+- A bundle is known by its members, so renaming a group or reordering it clears no strikes.
+- A strike against a bundle's new values counts, even in the run that clears those against its old ones.
+- A terminal that has confirmed nothing counts as having every setting absent. So a bundle that
+  settings.json leaves wholly absent is never held for it.
+- `retry` clears the strikes against any bundle that had the setting in it when they were given, even on a
+  terminal that's out of settings.json. It leaves all others to the next run.
 - A rejection counts once for each message. `status` counts those since a terminal's confirmed version,
-  even of a setting that the vendor has withdrawn, until the terminal is up to date.
+  even of a setting that the vendor has withdrawn, until the terminal is up to date. One that's held back
+  isn't, so it keeps its refusals and its WAITING SINCE.
 - `status` cuts a rejection's reason, and each name in it, at 200 bytes. `show` prints them whole.
 - `status` and `show` compare the record with settings.json as it is now, even if no run has seen it.
 - A line of acknowledgments is skipped, with a warning at each run that reads it, if it can't be
@@ -46,7 +61,7 @@ The owner accepts two limits on these, which README.md gives under "Two limits".
 - A run reads the outbox before it replaces it. A line there that can't be understood, or has such a
   version, is skipped with a warning too.
 - Any mistake in settings.json stops the command, including a setting that isn't in `names` or is in two
-  groups, and a terminal id that's in two stores.
+  groups, a terminal id that's in two stores, and a `hold_after` of `null`.
 - Settings are inherited one by one, even in a group, and a list or an object is replaced whole.
 - Values are compared and sent in one spelling, so `12.50` is `12.5`, and an object's members are sorted.
 - A terminal that's taken out of settings.json gets no messages, but keeps its history for its return.
