@@ -61,7 +61,7 @@ The owner accepts two limits on these, which README.md gives under "Two limits".
 - A run reads the outbox before it replaces it. A line there that can't be understood, or has such a
   version, is skipped with a warning too.
 - Any mistake in settings.json stops the command, including a setting that isn't in `names` or is in two
-  groups, a terminal id that's in two stores, and a `hold_after` of `null`.
+  groups, a terminal id that's in two stores, and a `hold_after` such as `null` or `2.0`.
 - Settings are inherited one by one, even in a group, and a list or an object is replaced whole.
 - Values are compared and sent in one spelling, so `12.50` is `12.5`, and an object's members are sorted.
 - A terminal that's taken out of settings.json gets no messages, but keeps its history for its return.

@@ -6,8 +6,15 @@ pub type Layer = Map<Text, Value?>
 
 pub data Terminal { chain: Text, store: Text, desired: Settings }
 
-// The terminals are keyed by their ids, in the order of the vendor's file.
-pub data Fleet { groups: Groups, terminals: Map<Text, Terminal> }
+// How many strikes it takes to hold a bundle back.
+pub type HoldAfter = Int where it >= 1
+
+pub data Fleet {
+  groups: Groups,
+  hold_after: HoldAfter?,
+  // These are keyed by their ids, in the order of the vendor's file.
+  terminals: Map<Text, Terminal>,
+}
 
 pub fn desired_settings(chain: Layer, store: Layer, terminal: Layer) -> Settings {
   // The most specific layer that mentions a setting decides it.

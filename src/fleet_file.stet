@@ -1,14 +1,15 @@
 // Reads the vendor's settings.json. A slip there would reach many terminals, so any name that isn't
 // expected is an error.
 import json { Node }
-import ./fleet { Fleet, Layer, Terminal, desired_settings }
+import ./fleet { Fleet, HoldAfter, Layer, Terminal, desired_settings }
 import ./values { Groups, Value }
 
 pub fn parse(source: [u8]) -> Fleet {
   document = json.parse(source)
-  document.deny_unknown_names(["names", "groups", "chains"])
+  document.deny_unknown_names(["names", "groups", "hold_after", "chains"])
   names = Set.of(document.at("names").list(name => name.text(min: 1)))
   groups = read_groups(document.at("groups"), names)
+  hold_after = read_hold_after(document.root())
 
   var terminals = Map<Text, Terminal>()
   for chain in document.at("chains").entries() {
@@ -30,7 +31,7 @@ pub fn parse(source: [u8]) -> Fleet {
     }
   }
 
-  Fleet { groups, terminals }
+  Fleet { groups, hold_after, terminals }
 }
 
 fn read_groups(node: Node, names: Set<Text>) -> Groups {
@@ -46,6 +47,11 @@ fn read_groups(node: Node, names: Set<Text>) -> Groups {
   }
 
   groups
+}
+
+fn read_hold_after(document: Node) -> HoldAfter? {
+  node = try document.get("hold_after")
+  node.int(min: 1)
 }
 
 // Reads the settings of a chain, a store or a terminal.

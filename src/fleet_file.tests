@@ -76,3 +76,16 @@ test "a misspelled member or an empty id is refused, at any level" {
 
   expect chain_of(`"stores":{"S":{"terminals":{"":{}}}}`) fails json.Error { .. }
 }
+
+fn holding_after(number: Str) -> Fleet {
+  parse("\{\"hold_after\":{number},\"names\":[],\"chains\":\{}}")
+}
+
+test "hold_after is a whole number of at least 1, or is left out" {
+  expect fleet_with().hold_after is none
+  expect holding_after("1").hold_after == 1
+  expect holding_after("20").hold_after == 20
+  expect holding_after(
+    each("0", "-1", "1.5", "2.0", `"2"`, "true", "null", "[2]")
+  ) fails json.Error { path: "hold_after", .. }
+}
