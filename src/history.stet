@@ -1,5 +1,6 @@
 // What one terminal was sent and what it has confirmed, and so what it's still owed.
 import bytes { Bytes }
+import ./bundles { Bundle, agree_on }
 import ./changes { Changes }
 import ./rules
 import ./values { Groups, Settings }
@@ -27,6 +28,12 @@ pub data Rejection { names: Set<Text>, reason: Text }
 // A message that the terminal said it didn't apply.
 pub data Refusal { version: Version, sent_at: Moment, rejection: Rejection? }
 
+// A terminal's rejections of one bundle, in messages that all had the same values for it.
+pub data Strikes {
+  values: Settings,
+  reasons: Map<Version, Text>,  // There's one for each strike, by the rejected message's version.
+}
+
 pub type History {
   pub readonly last_version: Version = 0,
   pub readonly confirmed: Confirmed? = none,
@@ -39,6 +46,8 @@ pub type History {
   pub readonly doubted_version: Version = 0,
   // Of the messages since the confirmed one that were let go, when the earliest was sent.
   pub readonly let_go_since: Moment? = none,
+  // These outlast the refusals that gave them.
+  pub readonly strikes: Map<Bundle, Strikes> = Map(),
 }
   claim @doubted_version <= @last_version
   claim version_of(@confirmed) <= @last_version
@@ -55,12 +64,20 @@ pub History is Bytes
 pub type Need = nothing | answer | update(Update) | replacement
 
 const max_awaited = 4
+const no_settings = Settings()
 
 pub fn History.new() -> History { History {} }
 
 pub fn History.confirmed_version(self) -> Version { version_of(@confirmed) }
 
 fn version_of(confirmed: Confirmed?) -> Version { confirmed?.version else 0 }
+
+// These are empty if the terminal has confirmed nothing.
+pub fn History.confirmed_settings(self) -> read Settings { settings_of(@confirmed) }
+
+fn settings_of(confirmed: Confirmed?) -> read Settings {
+  if confirmed is some(last) { last.settings } else { no_settings }
+}
 
 // Whether the record allows for the terminal really being at this version.
 pub spec fn History.allows_for(self, version: Int) -> Bool {
@@ -200,3 +217,67 @@ fn History.note_refusal(edit self, version: Version, rejection: Rejection?) {
   @refusals.push(Refusal { version, sent_at: message.sent_at, rejection })
   @refusals.sort_by(refusal => refusal.version)
 }
+
+// Gives the strikes for a rejection that's about to be acknowledged. One that won't count as a new
+// refusal gives none.
+pub fn History.strike(
+  edit self,
+  version: Version,
+  rejection: Rejection,
+  desired: Settings,
+  groups: Groups,
+) {
+  message = @awaited.get(version) else return
+  for name in rejection.names {
+    // A terminal can make up any number of names. Each would get a copy of the reason, only for
+    // this run to clear it.
+    if not (groups.has(name) or @may_have(name)) { continue }
+
+    bundle = bundles.bundle_of(name, groups)
+    if agree_on(bundle, message.settings, desired) {
+      add_strike(edit @strikes, bundle, desired, version, rejection.reason)
+    }
+  }
+}
+
+fn History.may_have(self, name: Text) -> Bool {
+  @confirmed_settings().has(name) or @awaited.any((_, message) => message.settings.has(name))
+}
+
+// Strikes against other values don't add up with this one.
+fn add_strike(
+  edit strikes: Map<Bundle, Strikes>,
+  bundle: Bundle,
+  rejected: Settings,
+  version: Version,
+  reason: Str,
+) {
+  if not (strikes.has(bundle) and agree_on(bundle, strikes[bundle].values, rejected)) {
+    var values = Settings()
+    bundles.copy_values(bundle, rejected, edit values)
+    strikes[bundle] = Strikes { values, reasons: Map() }
+  }
+
+  strikes[bundle].reasons[version] = reason
+}
+
+// Strikes stand while settings.json asks for just what was rejected, and that isn't what's
+// confirmed.
+fn Strikes.stand(
+  self,
+  bundle: Bundle,
+  confirmed: Settings,
+  desired: Settings,
+  groups: Groups,
+) -> Bool {
+  bundles.is_intact(bundle, groups)
+    and agree_on(bundle, @values, desired)
+    and not agree_on(bundle, confirmed, desired)
+}
+
+pub fn History.clear_outdated_strikes(edit self, desired: Settings, groups: Groups) {
+  confirmed = settings_of(@confirmed)
+  @strikes.retain((bundle, strikes) => strikes.stand(bundle, confirmed, desired, groups))
+}
+
+pub fn History.clear_strikes(edit self) { @strikes.clear() }

@@ -144,6 +144,7 @@ fn run(dir: Path, ack_files: [cli.FileOrDash]) -> u8 {
   }
 
   skipped += read_outbox(edit record, dir)
+  record.clear_outdated_strikes(fleet)
   record.doubt_missing(fleet)
   outbox = record.prepare(fleet, Clock.now())
   prove record.grew_from(loaded)  // This keeps the proof short.
@@ -224,6 +225,7 @@ fn resend(dir: Path, ids: [Text]) {
   for id in ids {
     if not record.knows(fleet, id) { fail NoSuchTerminal { id } }
     record.doubt(id)
+    record.clear_strikes(id)
   }
 
   folder.save_record(dir, record)

@@ -164,6 +164,12 @@ pub fn Record.acknowledge(edit self, fleet: Fleet, ack: Acknowledgment) {
   if not @knows(fleet, id) { fail Stray.unknown_terminal }
   edit history = @histories.get_or_insert(id, History.new())
   if ack.version - history.last_version > max_version_leap { fail Stray.absurd_version }
+  if fleet.hold_after is not none
+      and ack.answer is :rejected(rejection)
+      and fleet.terminals.get(id) is some(terminal) {
+    history.strike(ack.version, rejection, terminal.desired, fleet.groups)
+  }
+
   history.acknowledge(ack.version, ack.answer)
 }
 
@@ -207,6 +213,20 @@ pub fn Record.doubt_missing(edit self, fleet: Fleet) {
   for id, edit history in @histories {
     if not fleet.terminals.has(id) { history.doubt() }
   }
+}
+
+pub fn Record.clear_outdated_strikes(edit self, fleet: Fleet) {
+  for id, edit history in @histories {
+    if fleet.hold_after is not none and fleet.terminals.get(id) is some(terminal) {
+      history.clear_outdated_strikes(terminal.desired, fleet.groups)
+    } else {
+      history.clear_strikes()
+    }
+  }
+}
+
+pub fn Record.clear_strikes(edit self, id: Text) {
+  if edit @histories.get(id) is some(history) { history.clear_strikes() }
 }
 
 // Keeps the record from growing for a terminal that never answers.

@@ -107,7 +107,7 @@ pub fn terminal_details(id: Str, terminal: Terminal, groups: Groups, history: Hi
   ]
   var sections = List<Text>()
   sections.push(unicode.format_table(summary, []))
-  sections.push(settings_table(terminal.desired, history.confirmed?.settings else Settings()))
+  sections.push(settings_table(terminal.desired, history.confirmed_settings()))
   if history.waiting_since() is not none { sections.push(message_table(history)) }
   sections.join("\n")
 }

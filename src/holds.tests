@@ -1,0 +1,175 @@
+// Tests strikes and holds, by running the real main on a simulated machine.
+import json
+import server/scenarios { read_file_bytes, run_command, write_file }
+import ./main
+import ./record_file
+
+// What settings.json has. All its terminals are in one store, and have the same settings.
+data Setup {
+  hold_after: Int? = 2,
+  names: List<Text> = ["a", "b", "x", "y"],
+  groups: Map<Text, List<Text>> = Map.of_pairs([("g", ["y", "x"])]),
+  settings: Map<Text, Int> = Map.of_pairs([("a", 0), ("b", 0), ("x", 0), ("y", 0)]),
+  ids: List<Text> = ["T"],
+}
+
+fn Setup.write(self) {
+  terminals = @ids.map(id => "\"{id}\":\{}").join(",")
+  chain =
+    "\{\"settings\":{json.encode(@settings)},\"stores\":\{\"S\":\{\"terminals\":\{{terminals}}}}}"
+  var members = "\"names\":{json.encode(@names)},\"groups\":{json.encode(@groups)}"
+  if @hold_after is some(count) { members += ",\"hold_after\":{count}" }
+  write_file("settings.json", "\{{members},\"chains\":\{\"C\":{chain}}}")
+}
+
+// Runs a command that has to succeed on these settings, and returns what it prints.
+fn Setup.command(self, arguments: Str, input: Str = "") -> ignorable Text {
+  @write()
+  outcome = run_command(arguments, input: input)
+  expect outcome.exit_code == 0 and outcome.stderr == ""
+  outcome.stdout
+}
+
+fn Setup.run(self, answers: Str = "") -> ignorable Text { @command("run -", answers) }
+
+fn Setup.set(edit self, names: Str, value: Int) {
+  for name in names.words() { @settings[name] = value }
+}
+
+fn answer(version: Int, outcome: Str, id: Str = "T", more: Str = "") -> Text {
+  "\{\"terminal\":\"{id}\",\"version\":{version},\"result\":\"{outcome}\"{more}}\n"
+}
+
+fn rejection(version: Int, names: Str, reason: Str = "", id: Str = "T") -> Text {
+  listed = names.words().map(name => json.quote(name)).join(",")
+  answer(version, "rejected", id, ",\"settings\":[{listed}],\"reason\":{json.quote(reason)}")
+}
+
+// Each terminal has confirmed version 1, where all is 0, and been sent version 2, where all is 1.
+fn with_change_sent(scene: fn(edit Setup), ids: List<Text> = ["T"]) {
+  scenarios.run(main.main, autostart: false, () => {
+    var setup = Setup { ids }
+    setup.run()
+    setup.set("a b x y", 1)
+    setup.run(ids.map(id => answer(1, "applied", id)).join(""))
+    scene(edit setup)
+  })
+}
+
+// Describes the strikes in record.bin by their bundles and versions, as in "a:2,3 xy:3".
+fn saved_strikes(id: Str = "T") -> Text {
+  saved = read_file_bytes("record.bin") else panic("there's a record")
+  record = record_file.decode(saved) else panic("it isn't damaged")
+  described = record.history_of(id).strikes.map((bundle, strikes) => {
+    "{bundle.join("")}:{strikes.reasons.keys().sorted().map(version => "{version}").join(",")}"
+  })
+
+  described.sorted().join(" ")
+}
+
+test "a rejection strikes each bundle that it names once, however often it's read" with scenarios {
+  with_change_sent((edit setup) => {
+    setup.run(rejection(2, "a x y made_up") + rejection(2, "a b"))
+    expect saved_strikes() == "a:2 xy:2"
+    setup.run(rejection(2, "a b") + rejection(3, "y"))
+    expect saved_strikes() == "a:2 xy:2,3"
+  })
+}
+
+test "no other answer gives a strike" with scenarios {
+  with_change_sent((edit setup) => {
+    wrong_base = answer(2, "wrong_base", more: `,"settings":["a"]`)
+    setup.run(each(rejection(2, ""), rejection(1, "a"), rejection(3, "a"), wrong_base))
+    expect saved_strikes() == ""
+  })
+}
+
+test "a rejection strikes only what the whole bundle is now to be" with scenarios {
+  with_change_sent((edit setup) => {
+    if each(true, false) { setup.set("y", 2) } else { setup.settings.swap_remove("y") }
+    setup.run(rejection(2, "a x"))
+    expect saved_strikes() == "a:2"
+
+    // It gives none later either, when the values are back.
+    setup.set("y", 1)
+    setup.run(rejection(2, "a x"))
+    expect saved_strikes() == "a:2"
+  })
+}
+
+test "a setting's removal can be struck, even once it's out of names" with scenarios {
+  with_change_sent((edit setup) => {
+    setup.settings.swap_remove("a")
+    if each(true, false) { setup.names = ["b", "x", "y"] }
+    setup.run()
+    setup.run(rejection(3, "a"))
+    expect saved_strikes() == "a:3"
+  })
+}
+
+test "a strike against new values outlasts those against the old" with scenarios {
+  with_change_sent((edit setup) => {
+    setup.set("a", 2)
+    setup.run()
+    setup.run(rejection(3, "a"))
+    setup.set("a", 1)
+    setup.run(rejection(2, "a"))
+    expect saved_strikes() == "a:2"
+  })
+}
+
+test "a change to a bundle's members or values clears its strikes" with scenarios {
+  with_change_sent((edit setup) => {
+    setup.run(rejection(2, "a x"))
+    match each(0..4) {
+      0 => setup.set("y", 2)
+      1 => setup.settings.swap_remove("y")
+      2 => setup.groups["g"] = ["x"]
+      else => setup.groups["g"] = ["x", "y", "b"]
+    }
+
+    setup.run()
+    expect saved_strikes() == "a:2"
+  })
+}
+
+test "renaming a group, or making one of a single setting, clears nothing" with scenarios {
+  with_change_sent((edit setup) => {
+    setup.run(rejection(2, "a x"))
+    setup.groups = Map.of_pairs([("a", ["x", "y"]), ("g", ["a"])])
+    setup.run()
+    expect saved_strikes() == "a:2 xy:2"
+  })
+}
+
+test "confirming a bundle clears its strikes, and no others" with scenarios {
+  with_change_sent((edit setup) => {
+    setup.set("y", 2)
+    setup.run()
+    setup.run(rejection(3, "a x"))
+    setup.run(answer(2, "applied"))
+    expect saved_strikes() == "xy:3"
+  })
+}
+
+test "a run without the terminal or hold_after clears strikes, and gives none" with scenarios {
+  with_change_sent((edit setup) => {
+    setup.run(rejection(2, "a"))
+    if each(true, false) { setup.hold_after = none } else { setup.ids = [] }
+    setup.run(rejection(3, "x"))
+    expect saved_strikes() == ""
+  })
+}
+
+test "resend clears a terminal's strikes, and no other doubt does" with scenarios {
+  with_change_sent(
+    (edit setup) => {
+      setup.run(rejection(2, "a x") + rejection(2, "a", id: "U"))
+      setup.run(answer(3, "wrong_base") + answer(9, "applied"))
+      expect saved_strikes() == "a:2 xy:2"
+      setup.command("resend T")
+      expect saved_strikes() == "" and saved_strikes("U") == "a:2"
+    },
+    ids: ["T", "U"],
+  )
+}
