@@ -2,6 +2,7 @@
 import bytes { Bytes }
 import ./bundles { Bundle, agree_on }
 import ./changes { Changes }
+import ./fleet { HoldAfter }
 import ./rules
 import ./values { Groups, Settings }
 
@@ -34,6 +35,9 @@ pub data Strikes {
   reasons: Map<Version, Text>,  // There's one for each strike, by the rejected message's version.
 }
 
+// The strikes against each bundle that's held for one terminal.
+pub type Holds = Map<Bundle, Strikes>
+
 pub type History {
   pub readonly last_version: Version = 0,
   pub readonly confirmed: Confirmed? = none,
@@ -61,7 +65,8 @@ pub type History {
 
 pub History is Bytes
 
-pub type Need = nothing | answer | update(Update) | replacement
+// A terminal that's `held_back` is owed no message, but has a hold.
+pub type Need = nothing | held_back | answer | update(Update) | replacement
 
 const max_awaited = 4
 const no_settings = Settings()
@@ -98,52 +103,85 @@ pub fn History.waiting_since(self) -> Moment? {
   times.min()
 }
 
-pub fn History.need(self, desired: Settings, groups: Groups) -> Need {
+// Here and below, `desired` is what settings.json asks, whatever is held.
+pub fn History.need(self, desired: Settings, groups: Groups, hold_after: HoldAfter?) -> Need {
   claim (result is :nothing) == rules.is_up_to_date(self, desired)
 
-  if @awaited.get(@last_version) is some(latest) and @still_serves(latest, desired, groups) {
+  if @holds(desired, groups, hold_after).is_empty() { return @need_to_reach(desired, groups) }
+  need = @need_to_reach(@target(desired, groups, hold_after), groups)
+  if need is :nothing { :held_back } else { need }
+}
+
+// Strikes that a run would clear hold nothing.
+pub fn History.holds(self, desired: Settings, groups: Groups, hold_after: HoldAfter?) -> Holds {
+  enough = hold_after else return Map()
+  @strikes.filter((bundle, strikes) => {
+    strikes.reasons.size >= enough and strikes.stand(bundle, @confirmed_settings(), desired, groups)
+  })
+}
+
+// What's desired, but with each held bundle as the terminal last confirmed it.
+fn History.target(self, desired: Settings, groups: Groups, hold_after: HoldAfter?) -> Settings {
+  var target = desired
+  for bundle, _ in @holds(desired, groups, hold_after) {
+    bundles.copy_values(bundle, @confirmed_settings(), edit target)
+  }
+
+  target
+}
+
+fn History.need_to_reach(self, target: Settings, groups: Groups) -> Need {
+  if @awaited.get(@last_version) is some(latest) and @still_serves(latest, target, groups) {
     return :answer
   }
 
   confirmed = @confirmed else return :replacement
   if @is_in_doubt() or not @awaited.is_empty() { return :replacement }
-  if confirmed.settings == desired { return :nothing }
-  :update(update_from(confirmed, desired, groups))
+  if confirmed.settings == target { return :nothing }
+  :update(update_from(confirmed, target, groups))
 }
 
 // An unanswered message is offered again as it is, for as long as it's the right one. Otherwise
 // every run would outdate the message that a slow terminal is about to confirm.
-fn History.still_serves(self, message: Message, desired: Settings, groups: Groups) -> Bool {
-  if message.settings != desired or message.version <= @doubted_version { return false }
+fn History.still_serves(self, message: Message, target: Settings, groups: Groups) -> Bool {
+  if message.settings != target or message.version <= @doubted_version { return false }
   update = message.update else return true
   confirmed = @confirmed else return false
   not @is_in_doubt()
     and @awaited.all((version, _) => version == message.version)
-    and update == update_from(confirmed, desired, groups)
+    and update == update_from(confirmed, target, groups)
 }
 
-fn update_from(confirmed: Confirmed, desired: Settings, groups: Groups) -> Update {
-  Update { base: confirmed.version, changes: changes.between(confirmed.settings, desired, groups) }
+fn update_from(confirmed: Confirmed, target: Settings, groups: Groups) -> Update {
+  Update { base: confirmed.version, changes: changes.between(confirmed.settings, target, groups) }
 }
 
 // Returns the message that the terminal is owed, and records it as sent if it's a new one.
-pub fn History.prepare(edit self, desired: Settings, groups: Groups, now: Moment) -> Message? {
+pub fn History.prepare(
+  edit self,
+  desired: Settings,
+  groups: Groups,
+  hold_after: HoldAfter?,
+  now: Moment,
+) -> Message? {
   claim rules.is_served(self, result, desired, groups)
   claim rules.is_no_more_than_needed(old self, result, desired)
   claim rules.only_records(old self, self, result)
 
-  update: Update? = match @need(desired, groups) {
+  update: Update? = match @need(desired, groups, hold_after) {
     :nothing => {
       @refusals.clear()  // The vendor has withdrawn whatever was refused.
       return none
     }
+    :held_back => return none
     :answer => return @awaited[@last_version]
     :update(small) => small
     :replacement => none
   }
 
+  settings = @target(desired, groups, hold_after)
   @last_version += 1
-  message = Message { version: @last_version, sent_at: now, settings: desired, update }
+  message = Message { version: @last_version, sent_at: now, settings, update }
   @awaited[@last_version] = message
   message
 }

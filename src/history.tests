@@ -6,7 +6,7 @@ fn settings_with(a: Int) -> Settings {
 
 // Prepares a message for the settings with this `a`, and describes it.
 fn History.offer(edit self, a: Int, groups: Groups = Groups()) -> Text {
-  message = @prepare(settings_with(a), groups, Moment.epoch()) else return "nothing"
+  message = @prepare(settings_with(a), groups, none, Moment.epoch()) else return "nothing"
   update = message.update else return "{message.version} replaces all"
   "{message.version} changes {update.changes.keys().join(",")} from {update.base}"
 }

@@ -1,6 +1,6 @@
 // Tests strikes and holds, by running the real main on a simulated machine.
 import json
-import server/scenarios { read_file_bytes, run_command, write_file }
+import server/scenarios { read_file, read_file_bytes, run_command, write_file }
 import ./main
 import ./record_file
 
@@ -172,4 +172,92 @@ test "resend clears a terminal's strikes, and no other doubt does" with scenario
     },
     ids: ["T", "U"],
   )
+}
+
+// The outbox's one message from its version on, or "" if there's none.
+fn offered() -> Text {
+  outbox = read_file("outbox.jsonl") else panic("there's an outbox")
+  outbox.trim_prefix(`{"terminal":"T","version":`).trim_suffix("}\n")
+}
+
+// T rejects these settings in versions 2 and 3. Returns what the second run prints.
+fn Setup.reject_twice(self, names: Str) -> ignorable Text {
+  @run(rejection(2, names))
+  @run(rejection(3, names))
+}
+
+test "a group is held whole from its Nth strike, and the rest goes through" with scenarios {
+  with_change_sent((edit setup) => {
+    expect setup.run(rejection(2, "x"))
+      == "Up to date: 0 of 1 terminal.\nOutbox: 1 update, 0 replacements.\n"
+    expect setup.run(rejection(3, "y")).ends_with("0 replacements.\nHeld back on 1 terminal.\n")
+    setup.run()
+    expect offered() == `4,"kind":"update","base":1,"set":{"a":1,"b":1},"remove":[]`
+    expect setup.run(answer(4, "applied"))
+      == "Up to date: 0 of 1 terminal.\nOutbox: 0 updates, 0 replacements.\nHeld back on 1 terminal.\n"
+    expect setup.command("show T").contains("Confirmed  4\nState      held back\n")
+  })
+}
+
+test "a replacement has what was confirmed of a held bundle" with scenarios {
+  with_change_sent((edit setup) => {
+    setup.reject_twice("x")
+    setup.run(answer(4, "wrong_base"))
+    expect offered() == `5,"kind":"replace","settings":{"a":1,"b":1,"x":0,"y":0}`
+  })
+}
+
+test "a first replacement leaves out what's held, even if that's everything" with scenarios {
+  with_change_sent((edit setup) => {
+    setup.ids = ["T"]
+    setup.hold_after = 1
+    setup.run()
+    setup.run(rejection(1, "x"))
+    expect offered() == `2,"kind":"replace","settings":{"a":1,"b":1}`
+    setup.run(rejection(2, "a b"))
+    expect offered() == `3,"kind":"replace","settings":{}`
+  }, ids: [])
+}
+
+test "a hold follows a late confirmation" with scenarios {
+  with_change_sent((edit setup) => {
+    setup.hold_after = 1
+    setup.set("a", 2)
+    setup.run()
+    setup.run(rejection(3, "a"))
+    expect offered() == `4,"kind":"replace","settings":{"a":0,"b":1,"x":1,"y":1}`
+    setup.run(answer(2, "applied"))
+    expect offered() == `5,"kind":"replace","settings":{"a":1,"b":1,"x":1,"y":1}`
+  })
+}
+
+test "holds go by the current hold_after" with scenarios {
+  with_change_sent((edit setup) => {
+    setup.reject_twice("a")
+    setup.hold_after = 3
+    expect not setup.run(answer(4, "applied")).contains("Held")
+    expect offered() == `5,"kind":"update","base":4,"set":{"a":1},"remove":[]`
+    setup.hold_after = each(1, 2)
+    expect setup.run().contains("Held")
+    expect offered() == `6,"kind":"replace","settings":{"a":0,"b":1,"x":1,"y":1}`
+  })
+}
+
+test "a terminal whose whole change is held still lags, and keeps its refusals" with scenarios {
+  with_change_sent((edit setup) => {
+    expect setup.reject_twice("a b x").starts_with("Up to date: 0 of 1")
+    expect offered() == ""
+    expect setup.command("status").starts_with("""
+      Up to date: 0 of 1 terminal.
+
+      TERMINAL  STORE  CONFIRMED  WAITING SINCE         REFUSALS  STATE
+      T         C/S    1          2027-03-01 09:00 UTC  2         held back
+
+      REJECTED SETTING  TIMES  TERMINALS  LATEST REASON
+      a                 2      1          -
+      b                 2      1          -
+      x                 2      1          -
+
+      """)
+  })
 }

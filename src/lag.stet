@@ -1,6 +1,6 @@
-// Finds which terminals lag, and which settings they keep rejecting.
+// Finds which terminals lag, which settings they keep rejecting, and which are held back.
 import ./fleet { Fleet }
-import ./history { History, Need }
+import ./history { History, Holds, Need }
 import ./record { Record }
 import ./rules
 
@@ -35,7 +35,7 @@ pub fn laggards(fleet: Fleet, record: Record) -> List<Laggard> {
   var found = List<Laggard>()
   for id, terminal in fleet.terminals {
     history = record.history_of(id)
-    need = history.need(terminal.desired, fleet.groups)
+    need = history.need(terminal.desired, fleet.groups, fleet.hold_after)
     if need is not :nothing { found.push(Laggard { id, history, need }) }
   }
 
@@ -43,6 +43,18 @@ pub fn laggards(fleet: Fleet, record: Record) -> List<Laggard> {
     since = laggard.history.waiting_since()
     (since is none, since else Moment.epoch())
   })
+
+  found
+}
+
+// The terminals that have holds, by their ids, in the fleet's order.
+pub fn holds(fleet: Fleet, record: Record) -> Map<Text, Holds> {
+  var found = Map<Text, Holds>()
+  for id, terminal in fleet.terminals {
+    history = record.histories.get(id) else continue
+    held = history.holds(terminal.desired, fleet.groups, fleet.hold_after)
+    if not held.is_empty() { found[id] = held }
+  }
 
   found
 }

@@ -151,7 +151,7 @@ fn run(dir: Path, ack_files: [cli.FileOrDash]) -> u8 {
   record.let_go()
   folder.save_record(dir, record)
   folder.save_outbox(dir, outbox)
-  io.write_stdout(reports.run_summary(fleet, outbox))
+  io.write_stdout(reports.run_summary(fleet, record, outbox))
   if skipped > 0 { 1 } else { 0 }
 }
 
@@ -249,7 +249,7 @@ fn show(dir: Path, id: Str) {
   fleet = folder.load_fleet(dir)
   terminal = fleet.terminals.get(id) else fail NoSuchTerminal { id }
   history = folder.load_record(dir).history_of(id)
-  io.write_stdout(reports.terminal_details(id, terminal, fleet.groups, history))
+  io.write_stdout(reports.terminal_details(id, terminal, fleet, history))
 }
 
 fn error_line(message: Str) -> LogLine { "owed: {system.unquoted_line(message)}" }

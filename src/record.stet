@@ -92,7 +92,7 @@ pub fn Record.prepare(edit self, fleet: Fleet, now: Moment) -> Outbox {
     }
 
     edit history = @histories.get_or_insert(id, History.new())
-    if history.prepare(terminal.desired, fleet.groups, now) is some(message) {
+    if history.prepare(terminal.desired, fleet.groups, fleet.hold_after, now) is some(message) {
       outbox[id] = message
     }
   }

@@ -7,15 +7,22 @@ import ./fleet { Fleet, Terminal }
 import ./history { History, Need, Refusal }
 import ./lag { Laggard, Trouble }
 import ./record { Outbox, Record }
-import ./values { Groups, Settings }
+import ./values { Settings }
 
-pub fn run_summary(fleet: Fleet, outbox: Outbox) -> Text {
+pub fn run_summary(fleet: Fleet, record: Record, outbox: Outbox) -> Text {
   updates = outbox.count((_, message) => message.update is not none)
   owed = [
     updates.with_noun("update", "updates"),
     (outbox.size - updates).with_noun("replacement", "replacements"),
   ]
-  "{headline(fleet, outbox.size)}\nOutbox: {owed.join(", ")}.\n"
+  holds = lag.holds(fleet, record)
+  lagging = outbox.size + holds.count((id, _) => not outbox.has(id))
+  var text = "{headline(fleet, lagging)}\nOutbox: {owed.join(", ")}.\n"
+  if not holds.is_empty() {
+    text += "Held back on {holds.size.with_noun("terminal", "terminals")}.\n"
+  }
+
+  text
 }
 
 pub fn resend_summary(fleet: Fleet, ids: Set<Text>) -> Text {
@@ -75,6 +82,7 @@ fn trouble_table(troubles: [Trouble]) -> Text {
 fn state_text(history: History, need: Need) -> Text {
   match need {
     :nothing => "up to date"
+    :held_back => "held back"
     :answer => "version {history.last_version} is unanswered"
     :update(_) => "update not sent yet"
     :replacement => "replacement not sent yet"
@@ -98,12 +106,12 @@ fn headline(fleet: Fleet, lagging: Int) -> Text {
   "Up to date: {(total - lagging).with_commas()} of {total.with_noun("terminal", "terminals")}."
 }
 
-pub fn terminal_details(id: Str, terminal: Terminal, groups: Groups, history: History) -> Text {
+pub fn terminal_details(id: Str, terminal: Terminal, fleet: Fleet, history: History) -> Text {
   summary: List<List<Text>> = [
     ["Terminal", id],
     ["Store", store_text(terminal)],
     ["Confirmed", confirmed_text(history)],
-    ["State", state_text(history, history.need(terminal.desired, groups))],
+    ["State", state_text(history, history.need(terminal.desired, fleet.groups, fleet.hold_after))],
   ]
   var sections = List<Text>()
   sections.push(unicode.format_table(summary, []))
