@@ -313,6 +313,10 @@ fn Strikes.stand(
     and not agree_on(bundle, confirmed, desired)
 }
 
+pub fn Strikes.latest_reason(self) -> Str {
+  @reasons[@reasons.keys().max() else panic("there's a strike")]
+}
+
 pub fn History.clear_outdated_strikes(edit self, desired: Settings, groups: Groups) {
   confirmed = settings_of(@confirmed)
   @strikes.retain((bundle, strikes) => strikes.stand(bundle, confirmed, desired, groups))

@@ -261,3 +261,74 @@ test "a terminal whose whole change is held still lags, and keeps its refusals" 
       """)
   })
 }
+
+test "status and show end with the holds, each with its highest version's reason" with scenarios {
+  with_change_sent(
+    (edit setup) => {
+      setup.set("b", 2)
+      setup.run()
+      setup.run(rejection(3, "y a", "newer") + rejection(2, "x a", "older"))
+      setup.run(
+        rejection(2, "a", "older", "U") + rejection(3, "a", "", "U") + rejection(2, "a", id: "V")
+      )
+
+      // U now comes last among those that lag.
+      setup.run(answer(4, "applied", "U"))
+      expect setup.command("status").ends_with("""
+
+        TERMINAL  HELD BACK  REASON
+        U         a          -
+        T         a          newer
+        T         x, y       newer
+
+        """)
+      expect setup.command("show U") == """
+        Terminal   U
+        Store      C/S
+        Confirmed  4
+        State      held back
+
+        SETTING  DESIRED  CONFIRMED
+        a        1        0
+        b        2        (same)
+        x        1        (same)
+        y        1        (same)
+
+        TERMINAL  HELD BACK  REASON
+        U         a          -
+
+        """
+      expect not setup.command("show V").contains("HELD BACK")
+    },
+    ids: ["U", "T", "V"],
+  )
+}
+
+test "status cuts a hold's reason, and show prints it whole" with scenarios {
+  with_change_sent((edit setup) => {
+    setup.hold_after = 1
+    setup.run(rejection(2, "a", "\n" + "r".repeat(300)))
+    expect setup.command("status").ends_with("a          �{"r".repeat(199)}…\n")
+    expect setup.command("show T").ends_with("a          �{"r".repeat(300)}\n")
+  })
+}
+
+// Edits settings.json in each way that ends a hold on the group after two strikes.
+fn Setup.outdate_hold(edit self) {
+  match each(0..4) {
+    0 => @set("y", 2)
+    1 => @groups["g"] = ["x"]
+    2 => @hold_after = 3
+    else => @hold_after = none
+  }
+}
+
+test "status and show go by settings that no run has seen" with scenarios {
+  with_change_sent((edit setup) => {
+    setup.reject_twice("x")
+    setup.run(answer(4, "applied"))
+    setup.outdate_hold()
+    shown = setup.command(each("status", "show T"))
+    expect shown.contains("update not sent yet") and not shown.contains("HELD BACK")
+  })
+}

@@ -94,6 +94,6 @@ const max_excerpt_bytes = 200
 
 // A terminal can say anything. In a table, its reason is repeated for each setting that it names,
 // and its longest name widens every row.
-fn excerpt(text: Str) -> Text {
+pub fn excerpt(text: Str) -> Text {
   if text.size <= max_excerpt_bytes { text } else { "{text.first_bytes(max_excerpt_bytes)}…" }
 }

@@ -4,7 +4,7 @@ import printf
 import time
 import unicode
 import ./fleet { Fleet, Terminal }
-import ./history { History, Need, Refusal }
+import ./history { History, Holds, Need, Refusal }
 import ./lag { Laggard, Trouble }
 import ./record { Outbox, Record }
 import ./values { Settings }
@@ -40,9 +40,11 @@ pub fn resend_summary(fleet: Fleet, ids: Set<Text>) -> Text {
 pub fn status(fleet: Fleet, record: Record) -> Text {
   laggards = lag.laggards(fleet, record)
   troubles = lag.troubles(laggards)
+  holds = lag.holds(fleet, record)
   var sections: List<Text> = ["{headline(fleet, laggards.size)}\n"]
   if not laggards.is_empty() { sections.push(laggard_table(fleet, laggards)) }
   if not troubles.is_empty() { sections.push(trouble_table(troubles)) }
+  if not holds.is_empty() { sections.push(hold_table(holds, lag.excerpt)) }
   sections.join("\n")
 }
 
@@ -74,6 +76,18 @@ fn trouble_table(troubles: [Trouble]) -> Text {
       "{trouble.terminals.size}",
       if trouble.latest_reason.is_empty() { "-" } else { trouble.latest_reason },
     ])
+  }
+
+  unicode.format_table(rows, [])
+}
+
+fn hold_table(holds: Map<Text, Holds>, reason_text: fn(Str) -> Text) -> Text {
+  var rows: List<List<Text>> = [["TERMINAL", "HELD BACK", "REASON"]]
+  for id, held in holds {
+    for bundle in held.keys().sorted_by(members => members.join(", ")) {
+      reason = held[bundle].latest_reason()
+      rows.push([id, bundle.join(", "), if reason.is_empty() { "-" } else { reason_text(reason) }])
+    }
   }
 
   unicode.format_table(rows, [])
@@ -117,6 +131,11 @@ pub fn terminal_details(id: Str, terminal: Terminal, fleet: Fleet, history: Hist
   sections.push(unicode.format_table(summary, []))
   sections.push(settings_table(terminal.desired, history.confirmed_settings()))
   if history.waiting_since() is not none { sections.push(message_table(history)) }
+  held = history.holds(terminal.desired, fleet.groups, fleet.hold_after)
+  if not held.is_empty() {
+    sections.push(hold_table(Map.of_pairs([(id, held)]), whole => whole))
+  }
+
   sections.join("\n")
 }
 
