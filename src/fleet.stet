@@ -10,6 +10,7 @@ pub data Terminal { chain: Text, store: Text, desired: Settings }
 pub type HoldAfter = Int where it >= 1
 
 pub data Fleet {
+  names: Set<Text>,
   groups: Groups,
   hold_after: HoldAfter?,
   // These are keyed by their ids, in the order of the vendor's file.

@@ -31,7 +31,7 @@ pub fn parse(source: [u8]) -> Fleet {
     }
   }
 
-  Fleet { groups, hold_after, terminals }
+  Fleet { names, groups, hold_after, terminals }
 }
 
 fn read_groups(node: Node, names: Set<Text>) -> Groups {

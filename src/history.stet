@@ -323,3 +323,7 @@ pub fn History.clear_outdated_strikes(edit self, desired: Settings, groups: Grou
 }
 
 pub fn History.clear_strikes(edit self) { @strikes.clear() }
+
+pub fn History.clear_strikes_against(edit self, name: Text) {
+  @strikes.retain((bundle, _) => not bundle.has(name))
+}

@@ -1,6 +1,9 @@
 // Tests strikes and holds, by running the real main on a simulated machine.
 import json
-import server/scenarios { read_file, read_file_bytes, run_command, write_file }
+import server/scenarios {
+  CommandResult, check_all_or_nothing, check_concurrent, read_file, read_file_bytes, run_command,
+  write_file,
+}
 import ./main
 import ./record_file
 
@@ -330,5 +333,71 @@ test "status and show go by settings that no run has seen" with scenarios {
     setup.outdate_hold()
     shown = setup.command(each("status", "show T"))
     expect shown.contains("update not sent yet") and not shown.contains("HELD BACK")
+  })
+}
+
+test "retry ends one bundle's hold without a doubt, and leaves the outbox to a run" with scenarios {
+  with_change_sent((edit setup) => {
+    setup.reject_twice("a x")
+    setup.run(answer(4, "applied"))
+    expect setup.command(each("retry y", "retry x T T")) == "Released 1 hold.\n"
+    expect offered() == ""
+    setup.run(rejection(2, "a x") + rejection(3, "a x"))
+    expect offered() == `5,"kind":"update","base":4,"set":{"x":1,"y":1},"remove":[]`
+    expect saved_strikes() == "a:2,3"
+  })
+}
+
+test "retry takes the terminals that it's given, or all on record" with scenarios {
+  ids: List<Text> = ["T", "U", "V", "W"]
+  with_change_sent((edit setup) => {
+    for version in 2..=3 {
+      setup.run(ids.map(id => rejection(version, "a", id: id)).join(""))
+    }
+
+    setup.ids = ["T", "U", "V", "new"]
+    expect setup.command("retry a T new") == "Released 1 hold.\n"
+    expect ids.map(id => saved_strikes(id)) == ["", "a:2,3", "a:2,3", "a:2,3"]
+    expect setup.command(each("retry a", "retry a U V W")) == "Released 2 holds.\n"
+    expect ids.all(id => saved_strikes(id) == "")
+  }, ids)
+}
+
+test "retry clears strikes that hold nothing now, but doesn't count them" with scenarios {
+  with_change_sent((edit setup) => {
+    setup.reject_twice("a x")
+    setup.outdate_hold()
+    expect setup.command("retry x") == "Released 0 holds.\n"
+    expect saved_strikes() == "a:2,3"
+  })
+}
+
+test "retry refuses an unknown setting or terminal, and changes nothing" with scenarios {
+  with_change_sent((edit setup) => {
+    setup.reject_twice("x")
+    saved = read_file_bytes("record.bin")
+    expect run_command("retry g")
+      == CommandResult { exit_code: 2, stderr: "owed: settings.json has no setting g\n" }
+    expect run_command("retry x T T9")
+      == CommandResult { exit_code: 2, stderr: "owed: settings.json has no terminal T9\n" }
+    expect read_file_bytes("record.bin") == saved
+  })
+}
+
+test "retry and another command at once act as if one ran after the other" with scenarios {
+  with_change_sent((edit setup) => {
+    setup.hold_after = 1
+    setup.run(rejection(2, "a x"))
+    write_file("answers", rejection(3, "b"))
+    check_concurrent("retry a", each("run answers", "retry a", "retry x", "resend T"), reads: [
+      "status",
+    ])
+  })
+}
+
+test "whatever fails, retry leaves the old record or the new one" with scenarios {
+  with_change_sent((edit setup) => {
+    setup.reject_twice("a x")
+    check_all_or_nothing("retry a", reads: ["status"])
   })
 }

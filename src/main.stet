@@ -20,15 +20,17 @@ data Options {
 
 type Command =
   | run(acks: List<cli.FileOrDash>)  // read acknowledgments, and write what's owed to outbox.jsonl
-  | status                           // list the terminals that lag, and the rejected settings
-  | show(terminal: Text)             // print one terminal's settings and messages
-  | resend(terminals: Ids)           // have the next run replace all of these terminals' settings
+  | status  // list the terminals that lag, and the rejected settings
+  | show(terminal: Text)  // print one terminal's settings and messages
+  | resend(terminals: Ids)  // have the next run replace all of these terminals' settings
+  | retry(setting: Text, terminals: List<Text>)  // end a setting's holds (default: all)
 
 type Ids = List<Text> where it.size > 0
 
 Options is cli.Cli { dir as "-d --dir DIR", command as "COMMAND" }
 
 data NoSuchTerminal { id: Text }
+data NoSuchSetting { name: Text }
 
 // The claims below cover all that's written, since nothing else writes a file.
 claim never uses files except [files.read, folder.lock, folder.save_record, folder.save_outbox]
@@ -232,6 +234,27 @@ fn resend(dir: Path, ids: [Text]) {
   io.write_stdout(reports.resend_summary(fleet, Set.of(ids)))
 }
 
+fn retry(dir: Path, name: Text, ids: [Text]) {
+  claim if succeeds { folder.save_record returned _ }
+  claim before folder.save_record(_, saved) {
+    last folder.load_record returned loaded and saved.grew_from(loaded)
+  }
+
+  _lock = folder.lock(dir)
+  fleet = folder.load_fleet(dir)
+  if not fleet.names.has(name) { fail NoSuchSetting { name } }
+  var record = folder.load_record(dir)
+  chosen: List<Text> = if ids.is_empty() { record.histories.keys() } else { copy ids }
+  var released = 0
+  for id in chosen {
+    if not record.knows(fleet, id) { fail NoSuchTerminal { id } }
+    if record.release(fleet, id, name) { released += 1 }
+  }
+
+  folder.save_record(dir, record)
+  io.write_stdout(reports.retry_summary(released))
+}
+
 fn status(dir: Path) {
   // It judges by the record as it was saved, with nothing forgotten or assumed.
   claim before lag.laggards(_, record) {
@@ -264,6 +287,7 @@ fn main() -> u8 {
       :run(ack_files) => return run(dir, ack_files)
       :status => status(dir)
       :resend(ids) => resend(dir, ids)
+      :retry(name, ids) => retry(dir, name, ids)
       :show(id) => show(dir, id)
     }
   } catch failure {
@@ -271,6 +295,7 @@ fn main() -> u8 {
       io.Error(e) => report_error(e.unquoted())
       folder.BadFile(e) => report_error(e.message)
       NoSuchTerminal(e) => report_error("settings.json has no terminal {e.id}")
+      NoSuchSetting(e) => report_error("settings.json has no setting {e.name}")
     }
   }
 

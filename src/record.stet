@@ -229,6 +229,16 @@ pub fn Record.clear_strikes(edit self, id: Text) {
   if edit @histories.get(id) is some(history) { history.clear_strikes() }
 }
 
+// Clears a terminal's strikes against a setting's bundle, and returns whether that ended a hold.
+pub fn Record.release(edit self, fleet: Fleet, id: Text, name: Text) -> Bool {
+  edit history = @histories.get(id) else return false
+  was_held = fleet.terminals.get(id) is some(terminal)
+    and history.holds(terminal.desired, fleet.groups, fleet.hold_after)
+      .any((bundle, _) => bundle.has(name))
+  history.clear_strikes_against(name)
+  was_held
+}
+
 // Keeps the record from growing for a terminal that never answers.
 pub fn Record.let_go(edit self) {
   claim @awaits_few()

@@ -37,6 +37,8 @@ pub fn resend_summary(fleet: Fleet, ids: Set<Text>) -> Text {
   text
 }
 
+pub fn retry_summary(released: Int) -> Text { "Released {released.with_noun("hold", "holds")}.\n" }
+
 pub fn status(fleet: Fleet, record: Record) -> Text {
   laggards = lag.laggards(fleet, record)
   troubles = lag.troubles(laggards)
