@@ -9,6 +9,7 @@ type Name = a | b | c
 type Id = near | far
 type Level = chain | store | terminal(Id)  // `far` is in a second store, which sets nothing.
 type Small = Int where 0 <= it <= 2
+type HoldAfter = Int where 1 <= it <= 3
 type Reaction = misses | applies | rejects
 type Reactions = List<Reaction> where it.size <= 7
 
@@ -29,6 +30,9 @@ type Step =
   | put_back(Id)
   | back_up
   | restore  // Puts back the last backup of record.bin, and goes on as README.md says to.
+  | hold_after(HoldAfter?)
+  | keep_rejecting(Id, Name, Small?)  // Changes a setting, and hears it rejected twice.
+  | retry(Name, Id?)
 
 type Steps = List<Step> where it.size <= 40
 
@@ -52,7 +56,22 @@ fn Answer.line(self) -> Text {
   "{line.finish()}\n"
 }
 
-data Backup { record: List<u8>, last_versions: Map<Id, Int>, resent_since: Set<Id> = Set() }
+// One strike, as the value or the absence of each member of its bundle.
+type Strike = Map<Text, Int?>
+
+// What the record should know of one terminal, as far as holds depend on it.
+data Ledger {
+  confirmed: Map<Text, Int> = Map(),
+  unanswered: List<Int> = [],
+  strikes: List<Strike> = [],
+}
+
+data Backup {
+  record: List<u8>,
+  last_versions: Map<Id, Int>,
+  ledgers: Map<Id, Ledger>,
+  resent_since: Set<Id> = Set(),
+}
 
 data World {
   layers: Map<(Level, Name), Int?> = Map(),
@@ -70,9 +89,12 @@ data World {
   // a restore lost.
   doubted: Map<Id, Int> = Map(),
   backup: Backup? = none,
+  hold_after: HoldAfter? = none,
+  ledgers: Map<Id, Ledger> = Map.of(Id.all, id => (id, Ledger {})),
 }
 
-fn World.desired(self, id: Id) -> Map<Text, Int> {
+// What settings.json asks.
+fn World.asked(self, id: Id) -> Map<Text, Int> {
   levels: List<Level> = if id is :near {
     [:terminal(id), :store, :chain]
   } else {
@@ -86,6 +108,77 @@ fn World.desired(self, id: Id) -> Map<Text, Int> {
   }
 
   settings
+}
+
+// What these settings have for each member of this setting's bundle.
+fn World.bundle_values(self, name: Name, settings: Map<Text, Int>) -> Strike {
+  members: List<Text> = if @is_grouped and name is not :c { ["a", "b"] } else { [name.name] }
+  Map.of(members, member => (member, settings.get(member)))
+}
+
+fn World.can_hold(self, id: Id) -> Bool { @hold_after is not none and not @taken_out.has(id) }
+
+// The one strike against this setting's bundle that a run wouldn't clear, if there is one.
+fn World.lasting_strike(self, id: Id, name: Name) -> Strike? {
+  asked = @bundle_values(name, @asked(id))
+  if @can_hold(id) and asked != @bundle_values(name, @ledgers[id].confirmed) { asked } else { none }
+}
+
+fn World.is_held(self, id: Id, name: Name) -> Bool {
+  @hold_after is some(enough)
+    and @ledgers[id].strikes.count(strike => strike == @lasting_strike(id, name)) >= enough
+}
+
+fn World.desired(self, id: Id) -> Map<Text, Int> {
+  asked = @asked(id)
+  var settings = Map<Text, Int>()
+  for name in Name.all {
+    source = if @is_held(id, name) { @ledgers[id].confirmed } else { asked }
+    if source.get(name.name) is some(value) { settings[name.name] = value }
+  }
+
+  settings
+}
+
+fn World.note_answer(edit self, answer: Answer) {
+  id = answer.id
+  if not @ledgers[id].unanswered.has(answer.version) { return }
+  sent = @meant[(id, answer.version)]
+  @ledgers[id].unanswered.retain(version => version != answer.version)
+  if answer.outcome == "applied" {
+    @ledgers[id].confirmed = sent
+    @ledgers[id].unanswered.retain(version => version > answer.version)
+  } else if answer.objection is some(name) {
+    strike = @bundle_values(name, sent)
+    if strike == @bundle_values(name, @asked(id)) { @ledgers[id].strikes.push(strike) }
+  }
+}
+
+fn World.update_strikes(edit self) {
+  for answer in copy @inbox { @note_answer(answer) }
+  for id in Id.all {
+    lasting = Name.all.filter_map(name => @lasting_strike(id, name))
+    @ledgers[id].strikes.retain(strike => lasting.has(strike))
+  }
+}
+
+fn World.check_summary(self, summary: Str) {
+  held = Id.all.filter(id => Name.all.any(name => @is_held(id, name)))
+  current = Id.all.count(id => not (@taken_out.has(id) or @outbox.has(id) or held.has(id)))
+  expect summary.starts_with("Up to date: {current} of ")
+  expect summary.lines().size == if held.is_empty() { 2 } else { 3 }
+  expect held.is_empty() or summary.contains("\nHeld back on {held.size} terminal")
+}
+
+fn World.retry(edit self, name: Name, chosen: Id?) {
+  ids = Id.all.filter(id => chosen is none or chosen == id)
+  released = ids.count(id => @is_held(id, name))
+  @write_settings()
+  expect run_command("retry {name.name} {chosen?.name else ""}").stdout
+    .starts_with("Released {released} hold")
+  for id in ids {
+    @ledgers[id].strikes.retain(strike => not strike.has(name.name))
+  }
 }
 
 fn World.layer_json(self, level: Level) -> Text {
@@ -106,15 +199,18 @@ fn World.write_settings(self) {
   far = "\{{@terminals_json(:far)}}"
   chain = "\{{@layer_json(:chain)},\"stores\":\{\"S\":{near},\"R\":{far}}}"
   groups = if @is_grouped { `{"g":["a","b"]}` } else { `{}` }
+  hold_after: Text = if @hold_after is some(count) { "\"hold_after\":{count}," } else { "" }
   write_file(
     "settings.json",
-    "\{\"names\":[\"a\",\"b\",\"c\"],\"groups\":{groups},\"chains\":\{\"C\":{chain}}}",
+    "\{{hold_after}\"names\":[\"a\",\"b\",\"c\"],\"groups\":{groups},\"chains\":\{\"C\":{chain}}}",
   )
 }
 
 fn World.run(edit self) {
   @write_settings()
-  expect run_command("run -", input: @inbox.map(answer => answer.line()).join("")).exit_code == 0
+  outcome = run_command("run -", input: @inbox.map(answer => answer.line()).join(""))
+  expect outcome.exit_code == 0
+  @update_strikes()
   @heard.extend(@inbox)
   @inbox.clear()
   @outbox.clear()
@@ -123,6 +219,9 @@ fn World.run(edit self) {
     id = Id.from_name(message.at("terminal").text()) else panic("it's one of ours")
     key = (id, message.at("version").int())
     @outbox[id] = line
+    edit unanswered = @ledgers[id].unanswered
+    unanswered.push_unique(key.1)
+    if unanswered.size > 4 { _ = unanswered.remove(0) }
 
     // A version always means the same message, and it's for what is desired now.
     expect @messages.get_or_insert(key, line) == line
@@ -131,6 +230,7 @@ fn World.run(edit self) {
     if message.at("kind").text() == "update" { @check_update(id, message.root()) }
   }
 
+  @check_summary(outcome.stdout)
   @missing = @taken_out
   for id in Id.all {
     @let_go(id)
@@ -246,6 +346,7 @@ fn Device.reset(edit self, is_reported: Bool) {
 
 fn World.resend(edit self, id: Id) {
   expect run_command("resend {id.name}").exit_code == 0
+  @ledgers[id].strikes.clear()
   @doubt(id)
 }
 
@@ -263,6 +364,7 @@ fn World.restore(edit self) {
   if @missing.any(id => @last_written(id) > backup.last_versions[id]) { return }
 
   write_file("record.bin", backup.record)
+  @ledgers = backup.ledgers
   for id, version in backup.last_versions {
     if @last_written(id) > version { @doubted[id] = @last_written(id) }
   }
@@ -285,6 +387,15 @@ fn World.churn(edit self, id: Id, reactions: [Reaction]) {
   }
 
   @layers = layers
+}
+
+fn World.keep_rejecting(edit self, id: Id, name: Name, value: Int?) {
+  @layers[(:terminal(id), name)] = value
+  for _ in 0..2 {
+    @run()
+    @play(:connect(id, name))
+    @inbox.extend(@answers.last_items(1))
+  }
 }
 
 fn World.play(edit self, step: Step) {
@@ -312,8 +423,12 @@ fn World.play(edit self, step: Step) {
     :back_up => @backup = Backup {
       record: read_file_bytes("record.bin") else panic("there's a record"),
       last_versions: Map.of(Id.all, id => (id, @last_written(id))),
+      ledgers: @ledgers,
     }
     :restore => @restore()
+    :hold_after(count) => @hold_after = count
+    :keep_rejecting(id, name, value) => @keep_rejecting(id, name, value)
+    :retry(name, id) => @retry(name, id)
   }
 }
 
@@ -340,6 +455,7 @@ fn World.exchange(edit self) {
 // With the network mended, one message is enough for each terminal, once its refusal is heard.
 fn World.catch_up(edit self) {
   @taken_out.clear()
+  @hold_after = none
   @play(:answer_all)
   @run()
 
@@ -379,6 +495,16 @@ test "terminals get exactly what's desired, whatever the network does" (
   runs_often: Bool,
 ) with scenarios {
   play_story(steps, runs_often)
+}
+
+test "a terminal gets all but what's held, whatever the network does" (
+  hold_after: HoldAfter,
+  rejected: Name,
+  steps: Steps,
+  runs_often: Bool,
+) with scenarios {
+  opening: List<Step> = [:hold_after(hold_after), :keep_rejecting(:near, rejected, 1)]
+  play_story(opening + steps + [Step.run], runs_often)
 }
 
 test "a terminal whose answer was lost catches up by repeating it" with scenarios {
