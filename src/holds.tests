@@ -7,6 +7,9 @@ import server/scenarios {
 import ./main
 import ./record_file
 
+// Saved before there were strikes, as `with_change_sent` leaves it once T has rejected `a` twice.
+const strikeless_record: [u8] = embed "../test/strikeless_record.bin"
+
 // What settings.json has. All its terminals are in one store, and have the same settings.
 data Setup {
   hold_after: Int? = 2,
@@ -399,5 +402,13 @@ test "whatever fails, retry leaves the old record or the new one" with scenarios
   with_change_sent((edit setup) => {
     setup.reject_twice("a x")
     check_all_or_nothing("retry a", reads: ["status"])
+  })
+}
+
+test "an older record opens with no strikes, and its refusals give none" with scenarios {
+  with_change_sent((edit setup) => {
+    write_file("record.bin", strikeless_record)
+    setup.run(rejection(2, "a") + rejection(3, "a") + rejection(4, "a"))
+    expect saved_strikes() == "a:4"
   })
 }

@@ -700,6 +700,71 @@ test "five terminals go away or stay silent, and catch up" with scenarios {
   })
 }
 
+fn objection(id: Str, version: Int, names: List<Text>, reason: Str = "") -> Text {
+  why: Text = if reason.is_empty() { "" } else { ",\"reason\":\"{reason}\"" }
+  ack(id, version, "rejected", ",\"settings\":{json.encode(names)}{why}")
+}
+
+// T1 and T3 lack a language, T2 refuses the new tips, and T4 rejects without naming anything.
+test "three terminals have a bundle held back, and are tried again" with scenarios {
+  with_example(() => {
+    write_file(
+      "settings.json",
+      """
+        \{"hold_after": 2, "names": ["footer", "languages", "tip.enabled", "tip.presets"],
+          "groups": \{"tipping": ["tip.presets", "tip.enabled"]},
+          "chains": \{"beanery": \{
+            "settings": \{"footer": "a", "languages": ["en"], "tip.enabled": false, "tip.presets": [10]},
+            "stores": \{"harbor": \{"terminals": \{
+              "T1": \{}, "T2": \{}, "T3": \{"settings": \{"languages": ["cy"]}}, "T4": \{}}}}}}}
+        """,
+    )
+    expect_run("", "0 of 4", "0 updates, 4 replacements")
+    edit_settings(`"a", "languages": ["en"]`, `"b", "languages": ["en", "cy"]`)
+    edit_settings(`false, "tip.presets": [10]`, `true, "tip.presets": [10, 15, 20, 25]`)
+    first = ack("T1", 1)
+      + ack("T2", 1)
+      + objection("T3", 1, ["languages", "footer"], "bad value")
+      + ack("T4", 1)
+    expect_run(first, "0 of 4", "3 updates, 1 replacement")
+
+    second = objection("T1", 2, ["languages"], "bad value").repeat(2)
+      + objection("T2", 2, ["tip.enabled", "tip.presets"])
+      + objection("T3", 2, ["languages", "footer"])
+      + ack("T4", 2, "rejected")
+    expect_run(second, "0 of 4", "3 updates, 1 replacement.\nHeld back on 1 terminal")
+
+    third = objection("T1", 3, ["languages"], "no such language")
+      + objection("T2", 3, ["tip.presets"], "three at most")
+      + ack("T3", 3)
+      + ack("T4", 3, "rejected")
+    expect_run(third, "0 of 4", "3 updates, 0 replacements.\nHeld back on 3 terminals")
+
+    fourth = ack("T1", 4) + ack("T2", 4) + ack("T4", 4)
+    expect_run(fourth, "1 of 4", "0 updates, 0 replacements.\nHeld back on 3 terminals")
+    expect run_command("status") == CommandResult {
+      stdout: """
+        Up to date: 1 of 4 terminals.
+
+        TERMINAL  STORE           CONFIRMED  WAITING SINCE  REFUSALS  STATE
+        T1        beanery/harbor  4          -              0         held back
+        T2        beanery/harbor  4          -              0         held back
+        T3        beanery/harbor  3          -              0         held back
+
+        TERMINAL  HELD BACK                 REASON
+        T1        languages                 no such language
+        T2        tip.enabled, tip.presets  three at most
+        T3        languages                 -
+
+        """,
+    }
+
+    expect run_command("retry languages") == CommandResult { stdout: "Released 2 holds.\n" }
+    edit_settings(`"T2": {}`, `"T2": {"settings": {"tip.presets": [10, 15, 20]}}`)
+    expect_run(second + third, "1 of 4", "3 updates, 0 replacements")
+  })
+}
+
 // Leaves answers in two files, which confirm T1 and call for a new replacement to T2 and a new
 // update to T3. Those two are waiting already, so `status` doesn't depend on when the next run
 // happens.

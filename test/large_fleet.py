@@ -1,5 +1,5 @@
 #!/usr/bin/env python3
-# Takes a fleet of 100,000 terminals through a first run, a chain-wide change and a rejection.
+# Takes a fleet of 100,000 terminals through a first run, a chain-wide change, a rejection and a hold.
 import json
 import os
 import subprocess
@@ -16,7 +16,7 @@ def owed(*args):
     return output.decode()
 
 
-def write_settings(presets):
+def write_settings(presets, **top_level):
     settings = {f"receipt.line{n}": f"Line {n} of the receipt" for n in range(16)}
     settings |= {"tip.enabled": True, "tip.presets": presets, "languages": ["en", "fr"]}
     stores = {
@@ -28,6 +28,7 @@ def write_settings(presets):
     }
     with open("settings.json", "w") as file:
         json.dump({
+            **top_level,
             "names": list(settings),
             "groups": {"tipping": ["tip.enabled", "tip.presets"]},
             "chains": {"C": {"settings": settings, "stores": stores}},
@@ -61,3 +62,13 @@ assert "rejected tip.presets: too high" in owed("show", "T0-0")
 owed("resend", "T0-0")
 answer_all(result="applied")
 assert "0 updates, 1 replacement." in owed("run", "acks.jsonl")
+
+answer_all(result="applied")
+write_settings([200], hold_after=1)
+owed("run", "acks.jsonl")
+answer_all(result="rejected", settings=["tip.presets"], reason="too high")
+assert owed("run", "acks.jsonl").endswith(f"0 updates, 0 replacements.\nHeld back on {COUNT:,} terminals.\n")
+assert owed("status").count("tip.enabled, tip.presets  too high\n") == COUNT
+assert owed("show", "T0-0").endswith("tip.enabled, tip.presets  too high\n")
+assert owed("retry", "tip.enabled") == f"Released {COUNT:,} holds.\n"
+assert owed("run").endswith(f"{COUNT:,} updates, 0 replacements.\n")
