@@ -114,6 +114,13 @@ pub fn History.need(self, desired: Settings, groups: Groups, hold_after: HoldAft
 
 // Strikes that a run would clear hold nothing.
 pub fn History.holds(self, desired: Settings, groups: Groups, hold_after: HoldAfter?) -> Holds {
+  claim every bundle: Bundle {
+    result.has(bundle) == rules.goal_for(self, desired, groups, hold_after).holds(bundle)
+  }
+
+  // A terminal with a hold never counts as up to date.
+  claim result.is_empty() or not rules.is_up_to_date(self, desired)
+
   enough = hold_after else return Map()
   @strikes.filter((bundle, strikes) => {
     strikes.reasons.size >= enough and strikes.stand(bundle, @confirmed_settings(), desired, groups)
@@ -122,8 +129,19 @@ pub fn History.holds(self, desired: Settings, groups: Groups, hold_after: HoldAf
 
 // What's desired, but with each held bundle as the terminal last confirmed it.
 fn History.target(self, desired: Settings, groups: Groups, hold_after: HoldAfter?) -> Settings {
+  claim rules.goal_for(self, desired, groups, hold_after).is_met_by(result)
+
   var target = desired
-  for bundle, _ in @holds(desired, groups, hold_after) {
+  held = @holds(desired, groups, hold_after)
+  for bundle, _ in held {
+    invariant every name: Text {
+      if any done: Bundle { held.has(done) and not _rest.has(done) and done.has(name) } {
+        target.get(name) == @confirmed_settings().get(name)
+      } else {
+        target.get(name) == desired.get(name)
+      }
+    }
+
     bundles.copy_values(bundle, @confirmed_settings(), edit target)
   }
 
@@ -164,8 +182,8 @@ pub fn History.prepare(
   hold_after: HoldAfter?,
   now: Moment,
 ) -> Message? {
-  claim rules.is_served(self, result, desired, groups)
-  claim rules.is_no_more_than_needed(old self, result, desired)
+  claim rules.is_served(self, result, desired, groups, hold_after)
+  claim rules.is_no_more_than_needed(old self, result, desired, groups, hold_after)
   claim rules.only_records(old self, self, result)
 
   update: Update? = match @need(desired, groups, hold_after) {

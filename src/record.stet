@@ -58,7 +58,13 @@ pub fn Record.prepare(edit self, fleet: Fleet, now: Moment) -> Outbox {
   claim @serves(fleet, result)
   claim @awaits(result)
   claim every id, terminal in fleet.terminals {
-    rules.is_no_more_than_needed((old self).history_of(id), result.get(id), terminal.desired)
+    rules.is_no_more_than_needed(
+      (old self).history_of(id),
+      result.get(id),
+      terminal.desired,
+      fleet.groups,
+      fleet.hold_after,
+    )
   }
 
   claim every id: Text {
@@ -79,8 +85,20 @@ pub fn Record.prepare(edit self, fleet: Fleet, now: Moment) -> Outbox {
     invariant every other: Text {
       if fleet.terminals.has(other) and not _rest.has(other) {
         desired = fleet.terminals[other].desired
-        rules.is_served(@history_of(other), outbox.get(other), desired, fleet.groups)
-          and rules.is_no_more_than_needed((old self).history_of(other), outbox.get(other), desired)
+        rules.is_served(
+          @history_of(other),
+          outbox.get(other),
+          desired,
+          fleet.groups,
+          fleet.hold_after,
+        )
+          and rules.is_no_more_than_needed(
+            (old self).history_of(other),
+            outbox.get(other),
+            desired,
+            fleet.groups,
+            fleet.hold_after,
+          )
           and rules.only_records(
             (old self).history_of(other),
             @history_of(other),
@@ -104,7 +122,13 @@ pub fn Record.prepare(edit self, fleet: Fleet, now: Moment) -> Outbox {
 // has.
 pub spec fn Record.serves(self, fleet: Fleet, outbox: Outbox) -> Bool {
   (every id, _ in outbox { fleet.terminals.has(id) }) and every id, terminal in fleet.terminals {
-    rules.is_served(@history_of(id), outbox.get(id), terminal.desired, fleet.groups)
+    rules.is_served(
+      @history_of(id),
+      outbox.get(id),
+      terminal.desired,
+      fleet.groups,
+      fleet.hold_after,
+    )
   }
 }
 

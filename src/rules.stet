@@ -1,25 +1,86 @@
 // The rules in NOTES.md, in the terms that claims use. History, Record and main claim the same
 // ones, so that no layer can undo what the one below it has proved. None of this is ever run.
+import ./bundles { Bundle, have_same_values, is_bundle }
 import ./changes { is_small, keeps_groups_whole, leads_to }
-import ./history { Answer, History, Message }
+import ./fleet { HoldAfter }
+import ./history { Answer, Confirmed, History, Message, Strikes }
 import ./values { Groups, Settings }
 
+// What decides the settings that one terminal should get.
+pub spec data Goal {
+  desired: Settings,
+  groups: Groups,
+  hold_after: HoldAfter?,
+  strikes: Map<Bundle, Strikes>,
+  confirmed: Confirmed?,
+}
+
+pub spec fn goal_for(
+  history: History,
+  desired: Settings,
+  groups: Groups,
+  hold_after: HoldAfter?,
+) -> Goal {
+  Goal { desired, groups, hold_after, strikes: history.strikes, confirmed: history.confirmed }
+}
+
+spec fn Goal.confirmed_settings(self) -> Settings { @confirmed?.settings else Settings() }
+
+// A bundle is held while enough messages have a strike against just what settings.json asks for it,
+// unless the terminal has confirmed that.
+pub spec fn Goal.holds(self, bundle: Bundle) -> Bool {
+  @hold_after is some(enough)
+    and @strikes.has(bundle)
+    and @strikes[bundle].reasons.size >= enough
+    and is_bundle(bundle, @groups)
+    and have_same_values(bundle, @strikes[bundle].values, @desired)
+    and not have_same_values(bundle, @confirmed_settings(), @desired)
+}
+
+pub spec fn Goal.holds_setting(self, name: Text) -> Bool {
+  any bundle: Bundle { @holds(bundle) and bundle.has(name) }
+}
+
+// A hold never splits a group.
+pub proof fn holds_groups_whole(goal: Goal, name: Text, other: Text) {
+  require goal.groups.has(name) and goal.groups.get(other) == goal.groups.get(name)
+  claim if goal.holds_setting(name) { goal.holds_setting(other) }
+}
+
+// These are exactly what settings.json asks, except that what's held is as it was last confirmed.
+pub spec fn Goal.is_met_by(self, settings: Settings) -> Bool {
+  every name: Text {
+    if @holds_setting(name) {
+      settings.get(name) == @confirmed_settings().get(name)
+    } else {
+      settings.get(name) == @desired.get(name)
+    }
+  }
+}
+
 // `owed` is the right message for a terminal with this history, or it's right that there is none.
-pub spec fn is_served(history: History, owed: Message?, desired: Settings, groups: Groups) -> Bool {
-  gives_desired(history, owed, desired, groups) and assumes_only_what_is_known(history, owed)
+pub spec fn is_served(
+  history: History,
+  owed: Message?,
+  desired: Settings,
+  groups: Groups,
+  hold_after: HoldAfter?,
+) -> Bool {
+  gives_desired(owed, goal_for(history, desired, groups, hold_after))
+    and assumes_only_what_is_known(history, owed)
 }
 
 // A terminal gets nothing only if it has confirmed what's desired. An update starts from what was
 // confirmed, and gives exactly the desired settings.
-spec fn gives_desired(history: History, owed: Message?, desired: Settings, groups: Groups) -> Bool {
-  message = owed else return history.confirmed is some(held) and held.settings == desired
-  update = message.update else return message.settings == desired
-  message.settings == desired
-    and history.confirmed is some(start)
+spec fn gives_desired(owed: Message?, goal: Goal) -> Bool {
+  message = owed else return goal.confirmed is some(last) and goal.is_met_by(last.settings)
+  update = message.update else return goal.is_met_by(message.settings)
+  goal.is_met_by(message.settings)
+    and goal.confirmed is some(start)
     and update.base == start.version
-    and leads_to(start.settings, update.changes, desired)
-    and keeps_groups_whole(start.settings, update.changes, desired, groups)
-    and is_small(start.settings, update.changes, desired, groups)
+    and leads_to(start.settings, update.changes, message.settings)
+    and keeps_groups_whole(start.settings, update.changes, message.settings, goal.groups)
+    and is_small(start.settings, update.changes, message.settings, goal.groups)
 }
 
 // A terminal gets less than a replacement only if it can't be at any version but the confirmed one,
@@ -45,9 +106,16 @@ pub spec fn is_up_to_date(history: History, desired: Settings) -> Bool {
 }
 
 // A terminal whose condition was known is never sent more than it needs.
-pub spec fn is_no_more_than_needed(was: History, owed: Message?, desired: Settings) -> Bool {
+pub spec fn is_no_more_than_needed(
+  was: History,
+  owed: Message?,
+  desired: Settings,
+  groups: Groups,
+  hold_after: HoldAfter?,
+) -> Bool {
   if was.confirmed is some(held) and held.version > was.doubted_version and was.awaited.is_empty() {
-    if held.settings == desired { owed is none } else { owed?.update is not none }
+    goal = goal_for(was, desired, groups, hold_after)
+    if goal.is_met_by(held.settings) { owed is none } else { owed?.update is not none }
   } else {
     true
   }
@@ -57,6 +125,7 @@ pub spec fn is_no_more_than_needed(was: History, owed: Message?, desired: Settin
 // record as the newest, and either was so already or has a number that was never used.
 pub spec fn only_records(was: History, now: History, owed: Message?) -> Bool {
   identical(now.confirmed, was.confirmed)
+    and identical(now.strikes, was.strikes)
     and now.doubted_version == was.doubted_version
     and every version: Int {
       if owed?.version == version {
@@ -85,6 +154,7 @@ pub spec fn forgets_only_oldest_with_doubt(was: History, now: History) -> Bool {
   now.last_version == was.last_version
     and identical(now.confirmed, was.confirmed)
     and identical(now.refusals, was.refusals)
+    and identical(now.strikes, was.strikes)
     and now.doubted_version >= was.doubted_version
     and (now.doubted_version == was.doubted_version or is_forgotten(was, now, now.doubted_version))
     and every version: Int {
@@ -177,6 +247,7 @@ pub spec fn doubts_all(was: History, now: History) -> Bool {
     and identical(now.confirmed, was.confirmed)
     and identical(now.awaited, was.awaited)
     and identical(now.refusals, was.refusals)
+    and identical(now.strikes, was.strikes)
     and identical(now.let_go_since, was.let_go_since)
 }
 
@@ -188,6 +259,7 @@ pub spec fn reserves(was: History, now: History, version: Int) -> Bool {
     and identical(now.confirmed, was.confirmed)
     and identical(now.awaited, was.awaited)
     and identical(now.refusals, was.refusals)
+    and identical(now.strikes, was.strikes)
     and identical(now.let_go_since, was.let_go_since)
 }
 
