@@ -241,6 +241,7 @@ pub fn History.reserve(edit self, version: Version) {
 pub fn History.acknowledge(edit self, version: Version, answer: Answer) {
   claim rules.takes_answer(old self, self, version, answer)
   claim rules.keeps_track(old self, self, version, answer)
+  claim identical(@strikes, old @strikes)
 
   if version < @confirmed_version() { return }
   if version > @last_version { return @reserve(version) }
@@ -283,8 +284,14 @@ pub fn History.strike(
   desired: Settings,
   groups: Groups,
 ) {
+  claim @awaited.has(version) or identical(self, old self)
+  claim rules.only_changes_strikes(old self, self)
+  claim rules.strikes_only_what_was_rejected(old self, self, version, :rejected(rejection))
+
   message = @awaited.get(version) else return
   for name in rejection.names {
+    invariant rules.strikes_only_what_was_rejected(old self, self, version, :rejected(rejection))
+
     // A terminal can make up any number of names. Each would get a copy of the reason, only for
     // this run to clear it.
     if not (groups.has(name) or @may_have(name)) { continue }

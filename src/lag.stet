@@ -1,4 +1,5 @@
 // Finds which terminals lag, which settings they keep rejecting, and which are held back.
+import ./bundles { Bundle }
 import ./fleet { Fleet }
 import ./history { History, Holds, Need }
 import ./record { Record }
@@ -49,6 +50,11 @@ pub fn laggards(fleet: Fleet, record: Record) -> List<Laggard> {
 
 // The terminals that have holds, by their ids, in the fleet's order.
 pub fn holds(fleet: Fleet, record: Record) -> Map<Text, Holds> {
+  // Every hold is listed, and nothing else.
+  claim every id: Text, bundle: Bundle {
+    (result.has(id) and result[id].has(bundle)) == is_held(fleet, record, id, bundle)
+  }
+
   var found = Map<Text, Holds>()
   for id, terminal in fleet.terminals {
     history = record.histories.get(id) else continue
@@ -57,6 +63,12 @@ pub fn holds(fleet: Fleet, record: Record) -> Map<Text, Holds> {
   }
 
   found
+}
+
+spec fn is_held(fleet: Fleet, record: Record, id: Text, bundle: Bundle) -> Bool {
+  terminal = fleet.terminals.get(id) else return false
+  rules.goal_for(record.history_of(id), terminal.desired, fleet.groups, fleet.hold_after)
+    .holds(bundle)
 }
 
 // The most often rejected setting comes first.

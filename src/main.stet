@@ -4,12 +4,14 @@ import cli
 import io
 import json
 import system
+import ./bundles { Bundle }
 import ./fleet { Fleet }
 import ./folder
 import ./history { History }
 import ./lag
 import ./record { Record, Stray }
 import ./reports
+import ./rules
 import ./wire
 
 // Prepares the settings updates that payment terminals are still owed.
@@ -81,6 +83,27 @@ spec fn was_refused(id: Text, version: Int) -> Bool {
   }
 }
 
+// Whatever code lies between loading and saving, a strike takes that terminal's rejection of a
+// message with those very values.
+claim before folder.save_record(_, saved) {
+  last folder.load_record returned loaded and strikes_only_by_rejection(loaded, saved)
+}
+
+spec fn strikes_only_by_rejection(was: Record, now: Record) -> Bool {
+  every id: Text, bundle: Bundle, version: Int {
+    if rules.is_newly_struck(was.history_of(id), now.history_of(id), bundle, version) {
+      rules.had_struck_values(was.history_of(id), now.history_of(id), bundle, version)
+        and was_rejected(id, version, bundle)
+    }
+  }
+}
+
+spec fn was_rejected(id: Text, version: Int, bundle: Bundle) -> Bool {
+  any wire.parse_acknowledgment(_) returned ack {
+    ack.terminal == id and ack.version == version and rules.objects_to(ack.answer, bundle)
+  }
+}
+
 // The record takes in no answer but one that was just read, so sending can't confirm anything.
 claim before Record.acknowledge(_, _, ack) {
   last wire.parse_acknowledgment returned parsed and identical(parsed, ack)
@@ -133,6 +156,10 @@ fn run(dir: Path, ack_files: [cli.FileOrDash]) -> u8 {
     last folder.load_record returned loaded and is_explained_by_answers(loaded, saved)
   }
 
+  claim before folder.save_record(_, saved) {
+    last folder.load_record returned loaded and strikes_only_by_rejection(loaded, saved)
+  }
+
   _lock = folder.lock(dir)
   fleet = folder.load_fleet(dir)
   var record = folder.load_record(dir)
@@ -141,16 +168,21 @@ fn run(dir: Path, ack_files: [cli.FileOrDash]) -> u8 {
   for file in ack_files {
     invariant record.grew_from(loaded)
     invariant is_explained_by_answers(loaded, record)
+    invariant record.adds_no_message_to(loaded)
+    invariant strikes_only_by_rejection(loaded, record)
 
     skipped += read_acknowledgments(edit record, fleet, file)
   }
 
+  spec answered = record
   skipped += read_outbox(edit record, dir)
   record.clear_outdated_strikes(fleet)
   record.doubt_missing(fleet)
   outbox = record.prepare(fleet, Clock.now())
   prove record.grew_from(loaded)  // This keeps the proof short.
+  prove record.settles_nothing_of(answered)
   record.let_go()
+  prove record.adds_no_strike_to(answered)
   folder.save_record(dir, record)
   folder.save_outbox(dir, outbox)
   io.write_stdout(reports.run_summary(fleet, record, outbox))
@@ -161,10 +193,14 @@ fn run(dir: Path, ack_files: [cli.FileOrDash]) -> u8 {
 fn read_acknowledgments(edit record: Record, fleet: Fleet, file: cli.FileOrDash) -> Int {
   claim record.grew_from(old record)
   claim is_explained_by_answers(old record, record)
+  claim record.adds_no_message_to(old record)
+  claim strikes_only_by_rejection(old record, record)
 
   var skipped = 0
   for (number, line) in folder.lines(file.path()) {
     invariant is_explained_by_answers(old record, record)
+    invariant record.adds_no_message_to(old record)
+    invariant strikes_only_by_rejection(old record, record)
 
     record.acknowledge(fleet, wire.parse_acknowledgment(line)) catch failure {
       why: Text = match failure {
@@ -185,6 +221,7 @@ fn read_acknowledgments(edit record: Record, fleet: Fleet, file: cli.FileOrDash)
 fn read_outbox(edit record: Record, dir: Path) -> Int {
   claim record.grew_from(old record)
   claim record.settles_nothing_of(old record)
+  claim record.adds_no_strike_to(old record)
 
   var skipped = 0
   folder.each_outbox_line(dir, (number, line) => {
@@ -209,7 +246,8 @@ fn warn_of_skipped_line(file: Str, number: Int, why: Str) {
 }
 
 fn resend(dir: Path, ids: [Text]) {
-  // It saves a record that doubts all that these terminals were sent.
+  // It saves a record that doubts all that these terminals were sent, and has none of their
+  // strikes.
   claim if succeeds { folder.save_record returned _ }
   claim before folder.save_record(_, saved) {
     last folder.load_record returned loaded and saved.grew_from(loaded)
@@ -218,6 +256,7 @@ fn resend(dir: Path, ids: [Text]) {
   claim before folder.save_record(_, saved) {
     every id in ids {
       saved.history_of(id).doubted_version == saved.history_of(id).last_version
+        and saved.history_of(id).strikes.is_empty()
     }
   }
 
@@ -238,6 +277,14 @@ fn retry(dir: Path, name: Text, ids: [Text]) {
   claim if succeeds { folder.save_record returned _ }
   claim before folder.save_record(_, saved) {
     last folder.load_record returned loaded and saved.grew_from(loaded)
+  }
+
+  // It causes no doubt, and leaves the outbox alone.
+  claim folder.save_outbox never called
+  claim before folder.save_record(_, saved) {
+    last folder.load_record returned loaded
+      and saved.only_changes_strikes_of(loaded)
+      and saved.adds_no_strike_to(loaded)
   }
 
   _lock = folder.lock(dir)

@@ -9,6 +9,8 @@ pub type Record { pub readonly histories: Map<Text, History> = Map() }
   claim every method { @grew_from(old self) }
   // Only an answer confirms a message, and only that or letting it go ends the wait for one.
   claim every method except [acknowledge, let_go] { @settles_nothing_of(old self) }
+  // Only an answer gives a strike.
+  claim every method except [acknowledge] { @adds_no_strike_to(old self) }
 
 pub Record is Bytes { is_saved = true }
 
@@ -48,6 +50,26 @@ pub spec fn Record.grew_from(self, earlier: Record) -> Bool {
 pub spec fn Record.settles_nothing_of(self, earlier: Record) -> Bool {
   every id: Text {
     rules.settles_nothing(earlier.history_of(id), @history_of(id))
+  }
+}
+
+pub spec fn Record.adds_no_message_to(self, earlier: Record) -> Bool {
+  every id: Text {
+    every version, message in @history_of(id).awaited {
+      identical(earlier.history_of(id).awaited.get(version), some(message))
+    }
+  }
+}
+
+pub spec fn Record.adds_no_strike_to(self, earlier: Record) -> Bool {
+  every id: Text {
+    rules.adds_no_strike(earlier.history_of(id), @history_of(id))
+  }
+}
+
+pub spec fn Record.only_changes_strikes_of(self, earlier: Record) -> Bool {
+  every id: Text {
+    rules.only_changes_strikes(earlier.history_of(id), @history_of(id))
   }
 }
 
@@ -184,6 +206,13 @@ pub fn Record.acknowledge(edit self, fleet: Fleet, ack: Acknowledgment) {
     identical(@history_of(ack.terminal), (old self).history_of(ack.terminal))
   }
 
+  claim rules.strikes_only_what_was_rejected(
+    (old self).history_of(ack.terminal),
+    @history_of(ack.terminal),
+    ack.version,
+    ack.answer,
+  )
+
   id = ack.terminal
   if not @knows(fleet, id) { fail Stray.unknown_terminal }
   edit history = @histories.get_or_insert(id, History.new())
@@ -194,6 +223,7 @@ pub fn Record.acknowledge(edit self, fleet: Fleet, ack: Acknowledgment) {
     history.strike(ack.version, rejection, terminal.desired, fleet.groups)
   }
 
+  prove history.awaited.has(ack.version) or identical(history, (old self).history_of(id))
   history.acknowledge(ack.version, ack.answer)
 }
 
@@ -240,6 +270,8 @@ pub fn Record.doubt_missing(edit self, fleet: Fleet) {
 }
 
 pub fn Record.clear_outdated_strikes(edit self, fleet: Fleet) {
+  claim @only_changes_strikes_of(old self)
+
   for id, edit history in @histories {
     if fleet.hold_after is not none and fleet.terminals.get(id) is some(terminal) {
       history.clear_outdated_strikes(terminal.desired, fleet.groups)
@@ -255,6 +287,8 @@ pub fn Record.clear_strikes(edit self, id: Text) {
 
 // Clears a terminal's strikes against a setting's bundle, and returns whether that ended a hold.
 pub fn Record.release(edit self, fleet: Fleet, id: Text, name: Text) -> Bool {
+  claim @only_changes_strikes_of(old self)
+
   edit history = @histories.get(id) else return false
   was_held = fleet.terminals.get(id) is some(terminal)
     and history.holds(terminal.desired, fleet.groups, fleet.hold_after)

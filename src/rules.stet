@@ -240,6 +240,58 @@ pub spec fn keeps_track(was: History, now: History, version: Int, answer: Answer
   }
 }
 
+// Whether this message has a strike against the bundle.
+pub spec fn is_struck(history: History, bundle: Bundle, version: Int) -> Bool {
+  history.strikes.has(bundle) and history.strikes[bundle].reasons.has(version)
+}
+
+// The strike wasn't there before, or was against other values.
+pub spec fn is_newly_struck(was: History, now: History, bundle: Bundle, version: Int) -> Bool {
+  is_struck(now, bundle, version)
+    and not (is_struck(was, bundle, version)
+      and identical(was.strikes[bundle].values, now.strikes[bundle].values))
+}
+
+// The message was unanswered, and had just the values that the bundle's strikes are against.
+pub spec fn had_struck_values(was: History, now: History, bundle: Bundle, version: Int) -> Bool {
+  was.awaited.has(version)
+    and have_same_values(bundle, was.awaited[version].settings, now.strikes[bundle].values)
+}
+
+pub spec fn objects_to(answer: Answer, bundle: Bundle) -> Bool {
+  answer is :rejected(rejection) and any name in bundle { rejection.names.has(name) }
+}
+
+// An answer strikes only its own message, and only against a bundle that it objects to.
+pub spec fn strikes_only_what_was_rejected(
+  was: History,
+  now: History,
+  version: Int,
+  answer: Answer,
+) -> Bool {
+  every bundle: Bundle, struck: Int {
+    if is_newly_struck(was, now, bundle, struck) {
+      struck == version
+        and had_struck_values(was, now, bundle, version)
+        and objects_to(answer, bundle)
+    }
+  }
+}
+
+pub spec fn only_changes_strikes(was: History, now: History) -> Bool {
+  now.last_version == was.last_version
+    and now.doubted_version == was.doubted_version
+    and identical(now.confirmed, was.confirmed)
+    and identical(now.awaited, was.awaited)
+    and identical(now.refusals, was.refusals)
+    and identical(now.let_go_since, was.let_go_since)
+}
+
+// Each bundle's strikes are as they were, or are cleared.
+pub spec fn adds_no_strike(was: History, now: History) -> Bool {
+  every bundle, strikes in now.strikes { identical(was.strikes.get(bundle), some(strikes)) }
+}
+
 // All that was sent so far is in doubt, and nothing else has changed.
 pub spec fn doubts_all(was: History, now: History) -> Bool {
   now.doubted_version == was.last_version
