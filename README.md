@@ -21,9 +21,10 @@ and any other gets a complete replacement. Delivering the messages is another pr
 | Command | What it does |
 |-|-|
 | `run [ACKS...]` | Reads acknowledgments from these files (`-` is standard input), and writes outbox.jsonl |
-| `status` | Lists the terminals that lag, longest wait first, and the settings that they've rejected |
-| `show TERMINAL` | Compares a terminal's desired and confirmed settings, and lists its messages since |
-| `resend TERMINAL...` | Has the next run send a replacement. Use it when a terminal is reset or swapped, even if it's out of settings.json |
+| `status` | Lists the terminals that lag, longest wait first, the settings that they've rejected, and what's held back |
+| `show TERMINAL` | Compares a terminal's desired and confirmed settings, and lists its messages since and its holds |
+| `resend TERMINAL...` | Has the next run send a replacement, and clears the terminal's strikes. Use it when a terminal is reset or swapped, even if it's out of settings.json |
+| `retry SETTING [TERMINAL...]` | Clears the strikes against a setting's bundle on these terminals, or on all, so that the next run tries it again |
 
 They work in the current folder, or the one after `--dir`. The exit code is 0 for success, 1 if a run
 finished but skipped some lines, and 2 for an error. It's safe to run again after any of them.
@@ -34,7 +35,7 @@ finished but skipped some lines, and 2 for an error. It's safe to run again afte
 every setting, and `groups` those that travel together. `chains` have `stores`, which have
 `terminals`, and each of the three may have `settings`. The most specific one wins. A value is any
 JSON, and `null` takes away an inherited setting. A terminal that a run finds missing from it, as during
-a repair, gets a replacement when it's back.
+a repair, gets a replacement when it's back. `hold_after` is optional, and is described below.
 
 **outbox.jsonl** has one line for each terminal that's owed something. A message stays there until
 it's answered or outdated.
@@ -53,6 +54,29 @@ given the same growing file.
 four newest unanswered messages. A run lets older ones go, and an answer about one of those counts for
 nothing. The terminal may have applied it, so it gets replacements until it confirms a newer one.
 
+## Holding back what a terminal keeps rejecting
+
+A terminal rejects a message whole, so one bad setting blocks its other changes. To let those through, put
+`"hold_after": N` at the top level of settings.json, where N is a whole number of at least 1. Without it,
+nothing is struck or held.
+
+A *bundle* is a group, or a setting that's in no group. When a run first counts a rejection, the terminal
+gets a *strike* against each bundle of which it names a setting, if the message would have left that whole
+bundle as settings.json now has it. An absent setting counts as a value.
+
+A bundle with at least N strikes is *held*. Messages leave it as the terminal last confirmed it, and leave out
+any member that it has no confirmed value for. The terminal doesn't count as up to date. `run` says how many
+terminals have holds, and `status` and `show` list each with the reason given for its newest message.
+
+`retry` and `resend` clear strikes. So does a run, if it finds that:
+
+- the bundle's members, or their values in settings.json for that terminal, have changed;
+- the terminal has confirmed what settings.json asks for the whole bundle; or
+- the terminal or `hold_after` is out of settings.json.
+
+**Rejections that lead to no hold, such as those that name nothing, are still retried and recorded without
+limit.**
+
 ## If record.bin is damaged or lost
 
 An answer names only a version, so the program has to learn of every version that's in use. The answered
@@ -60,7 +84,8 @@ ones are in the acknowledgments, and the rest in outbox.jsonl, so **keep the out
 
 Put back a backup of record.bin alone. Repeat any `resend` since the backup, and `resend` any terminal that
 has been out of settings.json since then. Give the first run every answer since the backup. Terminals that
-were sent anything in between get a replacement.
+were sent anything in between get a replacement. Strikes go back to the backup's too, so repeat any `retry`
+after that run. A bundle that was held since the backup may have to be rejected again.
 
 With no backup, start afresh. Turn the outbox into answers first, and give the run those and all the old
 ones. Every terminal gets a replacement. Those that are out of settings.json are forgotten, and their
@@ -94,6 +119,9 @@ Most of the terms that the claims use are in [src/rules.stet](src/rules.stet).
 
 **Proved of every outbox that a run writes,** going by the settings that it read and the record that it saved:
 
+- The desired settings are exactly what settings.json asks, except that each held bundle is, whole, as the
+  terminal last confirmed it. A bundle is held just if N or more different messages have a strike against
+  the values that settings.json asks for it, and the terminal hasn't confirmed those.
 - An update starts from the confirmed version, and applying it to the confirmed settings gives exactly
   the desired ones. A replacement has the desired settings.
 - An update with one setting of a group has every other that the terminal has or should have. It has no
@@ -109,11 +137,14 @@ Most of the terms that the claims use are in [src/rules.stet](src/rules.stet).
 - It grew from the one that the command loaded. No history is dropped, no confirmed or last version goes
   down, and no version that was in use is given to another message.
 - It has taken in no answer but those that were read, and all of them before any new message was numbered.
-  After `resend`, it doubts all that those terminals were sent.
+  After `resend`, it doubts all that those terminals were sent, and has none of their strikes. `retry`
+  changes no terminal's history, except to clear strikes.
 - A terminal's confirmed version is the one that was loaded, or one that a line just read says it applied.
 - An unanswered message that was loaded is still there, unless a line just read refuses it, or the terminal
   has confirmed it or a newer one, or is in doubt up to that version. This and the last hold whatever code
   runs between loading and saving. `status` and `show` judge by the record just as it was loaded.
+- Each strike was in the record that was loaded, against the same values, or else a line just read has that
+  terminal rejecting an unanswered message with those very values, and naming a setting of the bundle.
 - Its bytes read back as the same record. A command starts from an empty one only if it found neither a
   record nor an outbox.
 
@@ -133,7 +164,8 @@ Most of the terms that the claims use are in [src/rules.stet](src/rules.stet).
 - An answer about an earlier version than the confirmed one changes nothing. Any other puts the terminal
   in doubt in just the cases that NOTES.md lists.
 - No true answer, however late, makes the record rule out the version that the terminal is really at.
-- The terminals that are found to lag are just those that aren't known to hold what's desired.
+- The terminals that are found to lag are just those that aren't known to hold all that settings.json asks.
+  That includes every terminal with a hold.
 
 **Where the proofs stop.** They're about one command at a time, and assume that terminals act as above.
 These are only tested:
@@ -143,12 +175,15 @@ These are only tested:
   the record.
 - The files' names, the lock, and that outbox.jsonl is replaced whole.
 - That an unanswered message keeps its version from run to run, and that terminals do catch up.
-- What `status` and `show` print, including the counts of rejections and how long a terminal has waited.
+- That a rejection gives every strike that it should, and which strikes a run and `retry` clear.
+- What the commands print, including `run`'s count of terminals that are up to date, the counts of rejections
+  and holds, and how long a terminal has waited.
 
 One test plays the whole command against simulated terminals, on a network that loses, repeats and
 reorders. They repeat their answers, go unheard through several changes, leave settings.json and return,
-and are reset with and without a `resend`, and record.bin is restored from backups. Other tests overlap two
-commands, or stop one with a kill, a power cut or a disk error, and check both the record and the outbox.
+have settings held and retried, and are reset with and without a `resend`, and record.bin is restored from
+backups. Other tests overlap two commands, or stop one with a kill, a power cut or a disk error, and check
+both the record and the outbox.
 
 **Checked at run time:** record.bin's checksum, and that its versions fit together, each time that it's
 read. A record from before there were checksums gets one when it's next saved. Records from earlier
