@@ -289,12 +289,17 @@ pub fn History.strike(
   claim rules.strikes_only_what_was_rejected(old self, self, version, :rejected(rejection))
 
   message = @awaited.get(version) else return
+  var named_groups = Set<Text>()
   for name in rejection.names {
     invariant rules.strikes_only_what_was_rejected(old self, self, version, :rejected(rejection))
 
-    // A terminal can make up any number of names. Each would get a copy of the reason, only for
-    // this run to clear it.
-    if not (groups.has(name) or @may_have(name)) { continue }
+    if groups.get(name) is some(group) {
+      if not named_groups.add(group) { continue }
+    } else if not @may_have(name) {
+      // A terminal can make up any number of names. Each would get a copy of the reason, only for
+      // this run to clear it.
+      continue
+    }
 
     bundle = bundles.bundle_of(name, groups)
     if agree_on(bundle, message.settings, desired) {
