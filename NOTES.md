@@ -66,5 +66,6 @@ The owner accepts two limits on these, which README.md gives under "Two limits".
 - Values are compared and sent in one spelling, so `12.50` is `12.5`, and an object's members are sorted.
 - A terminal that's taken out of settings.json gets no messages, but keeps its history for its return.
 - The folder's files can't be symbolic links to anywhere outside it.
-- A run waits for another that's under way, even one that's waiting for standard input, and so does
-  `resend`. It refuses to start if record.bin is damaged, or is missing while outbox.jsonl is there.
+- A run waits for another that's under way, even one that's waiting for standard input, and so do
+  `resend` and `retry`. It refuses to start if record.bin is damaged, or is missing while outbox.jsonl is
+  there.

@@ -121,7 +121,7 @@ Most of the terms that the claims use are in [src/rules.stet](src/rules.stet).
 
 - The desired settings are exactly what settings.json asks, except that each held bundle is, whole, as the
   terminal last confirmed it. A bundle is held just if N or more different messages have a strike against
-  the values that settings.json asks for it, and the terminal hasn't confirmed those.
+  the values that settings.json asks for it, and those aren't what the terminal last confirmed.
 - An update starts from the confirmed version, and applying it to the confirmed settings gives exactly
   the desired ones. A replacement has the desired settings.
 - An update with one setting of a group has every other that the terminal has or should have. It has no
@@ -191,4 +191,5 @@ releases still open, but those releases call a newer one damaged.
 
 A run on 100,000 terminals with 19 settings each takes 1 to 3 seconds, and 1 to 2 GB of memory, if
 each has one unanswered message at most. If they're all silent, it levels off at 3 GB and a record.bin of
-330 MB, however many changes they miss. For 1,000 terminals that's 30 MB and 3.3 MB.
+330 MB, however many changes they miss. For 1,000 terminals that's 30 MB and 3.3 MB. One hold on each of
+the 100,000 adds little. With 19 on each, a run or `status` takes 5 seconds and up to 4 GB.
