@@ -1,9 +1,7 @@
 # Notes
 
 ## Open questions
-- Can a setting that the vendor has taken out of `names` be held? For now, yes: a terminal that keeps
-  rejecting its removal keeps it, and gets its other changes. `retry` refuses that name, so ending the hold
-  takes `resend`, or putting the name back first.
+None.
 
 ## Rules that must always hold
 1. A terminal's desired settings are its own, then its store's, then its chain's, except that each held
@@ -14,13 +12,17 @@
 4. Sending never counts as confirmation.
 5. A late or repeated acknowledgment never moves the record backward.
 6. Settings declared as a group always travel together.
-7. No message goes out before it's on record, and no version number is used for two messages.
+7. No message goes out before it's on record, and no version number is used for two messages, even if
+   the terminal was forgotten in between.
 8. A terminal that a run found missing from settings.json never counts as up to date until it confirms a
    message sent after that.
 9. A message is forgotten only through an answer, or with its terminal left in doubt.
 10. The record stops growing for a terminal that never answers, however many changes it misses.
 11. Nothing is held unless that terminal rejected those very values in `hold_after` different messages.
 12. A terminal with a hold never counts as up to date.
+13. Only `forget` forgets a terminal, and never one that's in settings.json.
+14. Forgetting a terminal changes nothing for any other.
+15. No setting or reason of a forgotten terminal is left in its record.
 
 The owner accepts two limits on these, which README.md gives under "Two limits".
 
@@ -34,7 +36,13 @@ The owner accepts two limits on these, which README.md gives under "Two limits".
   between stores doesn't count.
 - `resend` takes any id that's in settings.json or on record, and counts those in settings.json. Each
   other id gets one line after that, in the order first given. An id in neither place is refused, and
-  nothing changes.
+  nothing changes. For `resend` and `retry`, a forgotten terminal isn't on record.
+- `forget` names the first id that it refuses, as `resend` does.
+- A forgotten terminal keeps its id and its last version. New hardware with that id is numbered on from there.
+- An answer or a line of the outbox can raise a forgotten terminal's last version, and does nothing else. It's
+  still warned of if it can't be understood, or its version is over a million beyond the last.
+- A forgotten id is on record again once a run finds it in settings.json. If it's taken out before that, it's
+  still forgotten.
 - After a run, each terminal on record has at most four unanswered messages, its newest. The run lets
   older ones go once it has read the answers, and the terminal is in doubt until it confirms a newer one.
 - An answer about a message that was let go gives no warning, confirms nothing and isn't counted as a
@@ -50,6 +58,8 @@ The owner accepts two limits on these, which README.md gives under "Two limits".
   settings.json leaves wholly absent is never held for it.
 - `retry` clears the strikes against any bundle that had the setting in it when they were given, even on a
   terminal that's out of settings.json. It leaves all others to the next run.
+- A setting that's out of `names` can be held, if a terminal keeps rejecting its removal. `retry` refuses that
+  name, so ending the hold takes `resend`, or putting the name back first.
 - A rejection counts once for each message. `status` counts those since a terminal's confirmed version,
   even of a setting that the vendor has withdrawn, until the terminal is up to date. One that's held back
   isn't, so it keeps its refusals and its WAITING SINCE.
@@ -64,7 +74,8 @@ The owner accepts two limits on these, which README.md gives under "Two limits".
   groups, a terminal id that's in two stores, and a `hold_after` such as `null` or `2.0`.
 - Settings are inherited one by one, even in a group, and a list or an object is replaced whole.
 - Values are compared and sent in one spelling, so `12.50` is `12.5`, and an object's members are sorted.
-- A terminal that's taken out of settings.json gets no messages, but keeps its history for its return.
+- A terminal that's taken out of settings.json gets no messages, but keeps its history for its return,
+  unless it's forgotten.
 - The folder's files can't be symbolic links to anywhere outside it.
 - A run waits for another that's under way, even one that's waiting for standard input, and so do
   `resend` and `retry`. It refuses to start if record.bin is damaged, or is missing while outbox.jsonl is
