@@ -52,16 +52,26 @@ pub type History {
   pub readonly let_go_since: Moment? = none,
   // These outlast the refusals that gave them.
   pub readonly strikes: Map<Bundle, Strikes> = Map(),
+  // This lasts until the terminal is sent another message.
+  pub readonly is_forgotten: Bool = false,
 }
   claim @doubted_version <= @last_version
   claim version_of(@confirmed) <= @last_version
   claim every version, message in @awaited {
     message.version == version and version_of(@confirmed) < version <= @last_version
   }
-  // The record never moves backward.
-  claim every method {
-    @confirmed_version() >= (old self).confirmed_version() and @last_version >= old @last_version
+  // Nothing is left of a forgotten terminal but its last version.
+  claim if @is_forgotten {
+    @confirmed is none
+      and @awaited.is_empty()
+      and @refusals.is_empty()
+      and @strikes.is_empty()
+      and @let_go_since is none
+      and @doubted_version == @last_version
   }
+  // The record never moves backward, except that forgetting a terminal drops what it confirmed.
+  claim every method { @last_version >= old @last_version }
+  claim every method except [forget] { @confirmed_version() >= (old self).confirmed_version() }
 
 pub History is Bytes
 
@@ -198,6 +208,7 @@ pub fn History.prepare(
   }
 
   settings = @target(desired, groups, hold_after)
+  @is_forgotten = false
   @last_version += 1
   message = Message { version: @last_version, sent_at: now, settings, update }
   @awaited[@last_version] = message
@@ -225,6 +236,12 @@ pub fn History.doubt(edit self) {
   claim identical(self, History { ..old self, doubted_version: @last_version })
 
   @doubted_version = @last_version
+}
+
+// Keeps only the last version. If new hardware with this id were numbered from 1 again, the old
+// terminal's answers would confirm its messages.
+pub fn History.forget(edit self) {
+  self = History { last_version: @last_version, doubted_version: @last_version, is_forgotten: true }
 }
 
 // Notes that this version is in use. If it's news, a message was sent that isn't on record, as when

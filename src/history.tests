@@ -170,3 +170,31 @@ test "an answer to a message from before the doubt doesn't end it" {
   history.acknowledge(2, :applied)
   expect history.offer(2) == "3 replaces all"
 }
+
+test "a forgotten terminal keeps only its last version, whatever it answers" {
+  var history = settled()
+  for a in 2..=7 { _ = history.offer(a) }
+  history.strike(7, Rejection { names: Set.of(["a"]), reason: "no" }, settings_with(7), Groups())
+  history.acknowledge(7, rejecting_a())
+  history.let_go()
+  history.forget()
+  expect history == History { last_version: 7, doubted_version: 7, is_forgotten: true }
+
+  version = each(1..=8)
+  history.acknowledge(version, each(Answer.applied, rejecting_a(), Answer.wrong_base))
+  last = max(version, 7)
+  expect history == History { last_version: last, doubted_version: last, is_forgotten: true }
+}
+
+test "a forgotten terminal starts again with a replacement, which no old answer settles" {
+  var history = settled()
+  _ = history.offer(2)
+  history.forget()
+  expect history.offer(2) == "3 replaces all"
+  expect not history.is_forgotten
+  history.acknowledge(each(1, 2), each(Answer.applied, rejecting_a(), Answer.wrong_base))
+  expect history.offer(2) == "3 replaces all"
+  expect history.confirmed is none and history.refusals.is_empty()
+  history.acknowledge(3, :applied)
+  expect history.offer(3) == "4 changes a from 3"
+}
