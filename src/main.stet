@@ -26,6 +26,7 @@ type Command =
   | show(terminal: Text)  // print one terminal's settings and messages
   | resend(terminals: Ids)  // have the next run replace all of these terminals' settings
   | retry(setting: Text, terminals: List<Text>)  // end a setting's holds (default: all)
+  | forget(terminals: Ids)  // clear terminals that are out of settings.json from the record
 
 type Ids = List<Text> where it.size > 0
 
@@ -33,14 +34,16 @@ Options is cli.Cli { dir as "-d --dir DIR", command as "COMMAND" }
 
 data NoSuchTerminal { id: Text }
 data NoSuchSetting { name: Text }
+data NotRetired { id: Text }
+data NeverOnRecord { id: Text }
 
 // The claims below cover all that's written, since nothing else writes a file.
 claim never uses files except [files.read, folder.lock, folder.save_record, folder.save_outbox]
 
-// Whatever a command saves grew from the record that it loaded. Each command repeats this, which
-// keeps the proof short.
+// Whatever a command other than `forget` saves grew from the record that it loaded. Each command
+// repeats this, which keeps the proof short.
 claim before folder.save_record(_, saved) {
-  last folder.load_record returned loaded and saved.grew_from(loaded)
+  last folder.load_record returned loaded and (saved.grew_from(loaded) or forget called)
 }
 
 // Whatever code lies between loading and saving, it takes an answer to confirm a message, and an
@@ -56,7 +59,9 @@ spec fn is_explained_by_answers(was: Record, now: Record) -> Bool {
 spec fn confirms_only_by_answer(was: Record, now: Record) -> Bool {
   every id: Text {
     version = now.history_of(id).confirmed_version()
-    version == was.history_of(id).confirmed_version() or was_applied(id, version)
+    version == was.history_of(id).confirmed_version()
+      or was_applied(id, version)
+      or (version == 0 and now.history_of(id).is_forgotten)
   }
 }
 
@@ -302,6 +307,21 @@ fn retry(dir: Path, name: Text, ids: [Text]) {
   io.write_stdout(reports.retry_summary(released))
 }
 
+fn forget(dir: Path, ids: [Text]) {
+  _lock = folder.lock(dir)
+  fleet = folder.load_fleet(dir)
+  var record = folder.load_record(dir)
+  var forgotten = 0
+  for id in ids {
+    if fleet.terminals.has(id) { fail NotRetired { id } }
+    if not record.histories.has(id) { fail NeverOnRecord { id } }
+    if record.forget(id) { forgotten += 1 }
+  }
+
+  folder.save_record(dir, record)
+  io.write_stdout(reports.forget_summary(forgotten))
+}
+
 fn status(dir: Path) {
   // It judges by the record as it was saved, with nothing forgotten or assumed.
   claim before lag.laggards(_, record) {
@@ -335,6 +355,7 @@ fn main() -> u8 {
       :status => status(dir)
       :resend(ids) => resend(dir, ids)
       :retry(name, ids) => retry(dir, name, ids)
+      :forget(ids) => forget(dir, ids)
       :show(id) => show(dir, id)
     }
   } catch failure {
@@ -343,6 +364,8 @@ fn main() -> u8 {
       folder.BadFile(e) => report_error(e.message)
       NoSuchTerminal(e) => report_error("settings.json has no terminal {e.id}")
       NoSuchSetting(e) => report_error("settings.json has no setting {e.name}")
+      NotRetired(e) => report_error("settings.json still has terminal {e.id}")
+      NeverOnRecord(e) => report_error("record.bin has no terminal {e.id}")
     }
   }
 

@@ -6,9 +6,10 @@ import ./rules
 
 // A terminal that leaves the fleet keeps its history, so that its versions aren't used again.
 pub type Record { pub readonly histories: Map<Text, History> = Map() }
-  claim every method { @grew_from(old self) }
-  // Only an answer confirms a message, and only that or letting it go ends the wait for one.
-  claim every method except [acknowledge, let_go] { @settles_nothing_of(old self) }
+  claim every method except [forget] { @grew_from(old self) }
+  // Only an answer confirms a message. Only that, letting it go or forgetting its terminal ends the
+  // wait for one.
+  claim every method except [acknowledge, let_go, forget] { @settles_nothing_of(old self) }
   // Only an answer gives a strike.
   claim every method except [acknowledge] { @adds_no_strike_to(old self) }
 
@@ -295,6 +296,16 @@ pub fn Record.release(edit self, fleet: Fleet, id: Text, name: Text) -> Bool {
       .any((bundle, _) => bundle.has(name))
   history.clear_strikes_against(name)
   was_held
+}
+
+// Returns false if the terminal was forgotten already.
+pub fn Record.forget(edit self, id: Text) -> Bool {
+  require @histories.has(id)
+
+  edit history = @histories[id]
+  if history.is_forgotten { return false }
+  history.forget()
+  true
 }
 
 // Keeps the record from growing for a terminal that never answers.

@@ -39,6 +39,10 @@ pub fn resend_summary(fleet: Fleet, ids: Set<Text>) -> Text {
 
 pub fn retry_summary(released: Int) -> Text { "Released {released.with_noun("hold", "holds")}.\n" }
 
+pub fn forget_summary(forgotten: Int) -> Text {
+  "Forgot {forgotten.with_noun("terminal", "terminals")}.\n"
+}
+
 pub fn status(fleet: Fleet, record: Record) -> Text {
   laggards = lag.laggards(fleet, record)
   troubles = lag.troubles(laggards)
