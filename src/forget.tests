@@ -142,6 +142,33 @@ test "a version that a forgotten terminal answers about isn't used again" with s
   })
 }
 
+test "resend and retry refuse a forgotten id, except while it's in settings.json" with scenarios {
+  with_two_retired((edit setup) => {
+    setup.command("forget U")
+    command = each("resend T V U", "retry a T V U")
+    setup.expect_refusal(command, "settings.json has no terminal U")
+    setup.ids = ["T", "U"]
+    setup.command(command)
+    setup.ids = ["T"]
+    setup.expect_refusal(command, "settings.json has no terminal U")
+
+    // It takes a run to put it on record again.
+    setup.ids = ["T", "U"]
+    setup.run()
+    setup.ids = ["T"]
+    setup.command(command)
+  })
+}
+
+test "retry for all terminals passes over the forgotten ones" with scenarios {
+  with_two_retired((edit setup) => {
+    setup.command("forget U V")
+    setup.ids = ["T", "V"]
+    expect setup.command("retry a") == "Released 1 hold.\n"
+    expect setup.command("forget U") == "Forgot 0 terminals.\n"
+  })
+}
+
 test "restoring an earlier backup undoes forget" with scenarios {
   with_two_retired((edit setup) => {
     backup = saved_bytes()

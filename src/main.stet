@@ -296,10 +296,13 @@ fn retry(dir: Path, name: Text, ids: [Text]) {
   fleet = folder.load_fleet(dir)
   if not fleet.names.has(name) { fail NoSuchSetting { name } }
   var record = folder.load_record(dir)
+  for id in ids {
+    if not record.knows(fleet, id) { fail NoSuchTerminal { id } }
+  }
+
   chosen: List<Text> = if ids.is_empty() { record.histories.keys() } else { copy ids }
   var released = 0
   for id in chosen {
-    if not record.knows(fleet, id) { fail NoSuchTerminal { id } }
     if record.release(fleet, id, name) { released += 1 }
   }
 

@@ -35,8 +35,9 @@ pub fn Record.new() -> Record { Record {} }
 
 pub fn Record.history_of(self, id: Str) -> History { @histories.get(id) else History.new() }
 
+// Whether the terminal is in the fleet, or is on record and not forgotten.
 pub fn Record.knows(self, fleet: Fleet, id: Str) -> Bool {
-  @histories.has(id) or fleet.terminals.has(id)
+  fleet.terminals.has(id) or (@histories.get(id) is some(history) and not history.is_forgotten)
 }
 
 // No terminal's history is dropped or moves backward, and no version is used again.
@@ -214,8 +215,9 @@ pub fn Record.acknowledge(edit self, fleet: Fleet, ack: Acknowledgment) {
     ack.answer,
   )
 
+  // A forgotten terminal's answers are taken in too, since they show which versions are in use.
   id = ack.terminal
-  if not @knows(fleet, id) { fail Stray.unknown_terminal }
+  if not (@histories.has(id) or fleet.terminals.has(id)) { fail Stray.unknown_terminal }
   edit history = @histories.get_or_insert(id, History.new())
   if ack.version - history.last_version > max_version_leap { fail Stray.absurd_version }
   if fleet.hold_after is not none
