@@ -33,6 +33,9 @@ type Step =
   | hold_after(HoldAfter?)
   | keep_rejecting(Id, Name, Small?)  // Changes a setting, and hears it rejected twice.
   | retry(Name, Id?)
+  | forget(Id)
+  | retire(Id)   // Takes a terminal out, and forgets it.
+  | reissue(Id)  // Retires a terminal, and gives its id to new hardware with no `resend`.
 
 type Steps = List<Step> where it.size <= 40
 
@@ -64,6 +67,7 @@ data Ledger {
   confirmed: Map<Text, Int> = Map(),
   unanswered: List<Int> = [],
   strikes: List<Strike> = [],
+  is_forgotten: Bool = false,
 }
 
 data Backup {
@@ -170,12 +174,29 @@ fn World.check_summary(self, summary: Str) {
   expect held.is_empty() or summary.contains("\nHeld back on {held.size} terminal")
 }
 
+fn World.is_unknown(self, id: Id) -> Bool { @ledgers[id].is_forgotten and @taken_out.has(id) }
+
+fn World.forget(edit self, id: Id) {
+  @write_settings()
+  outcome = run_command("forget {id.name}")
+  expect outcome.exit_code == if @taken_out.has(id) { 0 } else { 2 }
+  if not @taken_out.has(id) { return }
+  expect outcome.stdout.starts_with(if @ledgers[id].is_forgotten { "Forgot 0" } else { "Forgot 1" })
+  @ledgers[id] = Ledger { is_forgotten: true }
+  @doubt(id)
+}
+
 fn World.retry(edit self, name: Name, chosen: Id?) {
   ids = Id.all.filter(id => chosen is none or chosen == id)
   released = ids.count(id => @is_held(id, name))
   @write_settings()
-  expect run_command("retry {name.name} {chosen?.name else ""}").stdout
-    .starts_with("Released {released} hold")
+  outcome = run_command("retry {name.name} {chosen?.name else ""}")
+  if chosen is some(named) and @is_unknown(named) {
+    expect outcome.exit_code == 2
+    return
+  }
+
+  expect outcome.stdout.starts_with("Released {released} hold")
   for id in ids {
     @ledgers[id].strikes.retain(strike => not strike.has(name.name))
   }
@@ -240,6 +261,7 @@ fn World.run(edit self) {
       continue
     }
 
+    @ledgers[id].is_forgotten = false
     expect @outbox.has(id) == not @is_known_to_hold_desired(id)
 
     // A terminal that's owed nothing really has what's desired.
@@ -345,7 +367,8 @@ fn Device.reset(edit self, is_reported: Bool) {
 }
 
 fn World.resend(edit self, id: Id) {
-  expect run_command("resend {id.name}").exit_code == 0
+  @write_settings()
+  expect run_command("resend {id.name}").exit_code == if @is_unknown(id) { 2 } else { 0 }
   @ledgers[id].strikes.clear()
   @doubt(id)
 }
@@ -429,6 +452,16 @@ fn World.play(edit self, step: Step) {
     :hold_after(count) => @hold_after = count
     :keep_rejecting(id, name, value) => @keep_rejecting(id, name, value)
     :retry(name, id) => @retry(name, id)
+    :forget(id) => @forget(id)
+    :retire(id) => {
+      @taken_out.add(id)
+      @forget(id)
+    }
+    :reissue(id) => {
+      @play(:retire(id))
+      @devices[id].reset(is_reported: true)
+      @taken_out.swap_remove(id)
+    }
   }
 }
 
@@ -505,6 +538,29 @@ test "a terminal gets all but what's held, whatever the network does" (
 ) with scenarios {
   opening: List<Step> = [:hold_after(hold_after), :keep_rejecting(:near, rejected, 1)]
   play_story(opening + steps + [Step.run], runs_often)
+}
+
+test "new hardware with a forgotten id gets what's desired, whatever the old one said" (
+  objection: Name?,
+  steps: Steps,
+  runs_often: Bool,
+) with scenarios {
+  opening: List<Step> = [
+    :hold_after(1),
+    :set(:chain, :a, 1),
+    :run,
+    :connect(:near, objection),
+    :reissue(:near),
+  ]
+  play_story(opening + steps, runs_often)
+}
+
+test "a backup in which an id is forgotten can be restored once it's in use again" with scenarios {
+  var steps: List<Step> = [:reissue(:near), :back_up, :run, :connect(:near, none)]
+  if each(false, true) { steps.extend([:answer_all, :run]) }
+  steps.push(:set(:chain, :a, 1))
+  if each(false, true) { steps.push(:take_out(:near)) }
+  play_story(steps + [Step.restore], runs_often: false)
 }
 
 test "a terminal whose answer was lost catches up by repeating it" with scenarios {
