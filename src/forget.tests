@@ -3,9 +3,13 @@ import server/scenarios {
   CommandResult, check_all_or_nothing, check_concurrent, read_file, read_file_bytes, run_command,
   write_file,
 }
+import ./main
 import ./record { Record }
 import ./record_file
 import ./setups { Setup, answer, rejection, with_change_sent }
+
+// Saved before there was `forget`, as `with_two_retired` leaves it.
+const unforgetting_record: [u8] = embed "../test/unforgetting_record.bin"
 
 fn saved_bytes() -> List<u8> { read_file_bytes("record.bin") else panic("there's a record") }
 
@@ -15,10 +19,14 @@ fn saved_record() -> Record {
 
 fn outbox_text() -> Text { read_file("outbox.jsonl") else panic("there's an outbox") }
 
+fn refusal(message: Str) -> CommandResult {
+  CommandResult { exit_code: 2, stderr: "owed: {message}\n" }
+}
+
 fn Setup.expect_refusal(self, arguments: Str, message: Str) {
   @write()
   saved = saved_bytes()
-  expect run_command(arguments) == CommandResult { exit_code: 2, stderr: "owed: {message}\n" }
+  expect run_command(arguments) == refusal(message)
   expect saved_bytes() == saved
 }
 
@@ -188,4 +196,52 @@ test "forget and another command at once act as if one ran after the other" with
 
 test "whatever fails, forget leaves the old record or the new one" with scenarios {
   with_two_retired((edit _) => check_all_or_nothing("forget U V"))
+}
+
+test "an older record opens with nothing forgotten" with scenarios {
+  with_two_retired((edit setup) => {
+    write_file("record.bin", unforgetting_record)
+    expect setup.command("forget U V") == "Forgot 2 terminals.\n"
+    expect setup.command("show T").ends_with("a          T objects\n")
+    expect not saved_bytes().contains("U objects")
+  })
+}
+
+fn write_harbor(terminals: Str) {
+  write_file(
+    "settings.json",
+    """
+      \{"hold_after": 1, "names": ["footer", "languages"], "chains": \{"beanery": \{
+        "settings": \{"footer": "Thanks", "languages": ["en"]},
+        "stores": \{"harbor": \{"terminals": \{{terminals}}}}}}}
+      """,
+  )
+}
+
+test "three of four terminals are retired, and are forgotten in two goes" with scenarios {
+  scenarios.run(main.main, autostart: false, () => {
+    write_harbor(`"T1": {}, "T2": {}, "T3": {}, "T4": {}`)
+    expect run_command("run") == CommandResult {
+      stdout: "Up to date: 0 of 4 terminals.\nOutbox: 0 updates, 4 replacements.\n",
+    }
+
+    answers = answer(1, "applied", "T1")
+      + answer(1, "applied", "T2")
+      + rejection(1, "footer", "too long", "T3")
+    expect run_command("run -", input: answers) == CommandResult {
+      stdout: "Up to date: 2 of 4 terminals.\nOutbox: 0 updates, 2 replacements.\n"
+        + "Held back on 1 terminal.\n",
+    }
+
+    write_harbor(`"T1": {}`)
+    expect run_command("forget T2 T1") == refusal("settings.json still has terminal T1")
+    expect run_command("forget T4 T9") == refusal("record.bin has no terminal T9")
+    expect run_command("forget T2 T3 T2") == CommandResult { stdout: "Forgot 2 terminals.\n" }
+    expect run_command("run -", input: answers) == CommandResult {
+      stdout: "Up to date: 1 of 1 terminal.\nOutbox: 0 updates, 0 replacements.\n",
+    }
+
+    expect run_command("resend T2") == refusal("settings.json has no terminal T2")
+    expect run_command("forget T3 T4") == CommandResult { stdout: "Forgot 1 terminal.\n" }
+  })
 }

@@ -1,5 +1,5 @@
 import ./fleet_file
-import ./record { Acknowledgment }
+import ./record { Acknowledgment, Offer }
 
 const example: [u8] = embed "../example/settings.json"
 
@@ -26,4 +26,16 @@ test "a record with any bit changed, or with its end lost, is never read as anot
     // Losing just the checksum and the mark leaves the record whole.
     expect decode(saved[..at]) == if at == saved.size - 12 { some(record) } else { none }
   }
+}
+
+test "a forgotten terminal takes at most 100 bytes besides its id" {
+  var record = sample()
+  size = encode(record).size
+  id = "x".repeat(each(1, 1_000))
+  for leap in 1..=each(1, 10_000) {
+    record.reserve(Offer { terminal: id, version: leap * 1_000_000 })
+  }
+
+  expect record.forget(id)
+  expect encode(record).size <= size + id.size + 100
 }

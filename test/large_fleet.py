@@ -1,5 +1,6 @@
 #!/usr/bin/env python3
 # Takes a fleet of 100,000 terminals through a first run, a chain-wide change, a rejection and a hold.
+# Then it forgets them all, and gives their ids to new ones.
 import json
 import os
 import subprocess
@@ -12,7 +13,7 @@ COUNT = STORES * TERMINALS_PER_STORE
 def owed(*args):
     started = time.monotonic()
     output = subprocess.run([os.environ["PROGRAM"], *args], check=True, stdout=subprocess.PIPE).stdout
-    print(f"{' '.join(args)}: {time.monotonic() - started:.1f} s")
+    print(f"{' '.join(args[:3])}: {time.monotonic() - started:.1f} s")
     return output.decode()
 
 
@@ -72,3 +73,21 @@ assert owed("status").count("tip.enabled, tip.presets  too high\n") == COUNT
 assert owed("show", "T0-0").endswith("tip.enabled, tip.presets  too high\n")
 assert owed("retry", "tip.enabled") == f"Released {COUNT:,} holds.\n"
 assert owed("run").endswith(f"{COUNT:,} updates, 0 replacements.\n")
+
+versions = {message["terminal"]: message["version"] for message in outbox()}
+ids = list(versions)
+with open("settings.json", "w") as file:
+    json.dump({"names": [], "chains": {}}, file)
+
+# A command line has room for only so many ids.
+for half in ids[::2], ids[1::2]:
+    assert owed("forget", *half) == f"Forgot {len(half):,} terminals.\n"
+owed("run", "acks.jsonl")
+with open("record.bin", "rb") as file:
+    record = file.read()
+assert len(record) <= sum(len(id) + 100 for id in ids)
+assert b"receipt" not in record and b"too high" not in record
+
+write_settings([200], hold_after=1)
+assert owed("run", "acks.jsonl").endswith(f"0 updates, {COUNT:,} replacements.\n")
+assert all(message["version"] == versions[message["terminal"]] + 1 for message in outbox())
