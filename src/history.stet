@@ -72,6 +72,7 @@ pub type History {
   // The record never moves backward, except that forgetting a terminal drops what it confirmed.
   claim every method { @last_version >= old @last_version }
   claim every method except [forget] { @confirmed_version() >= (old self).confirmed_version() }
+  claim every method except [forget, prepare] { @is_forgotten == old @is_forgotten }
 
 pub History is Bytes
 
@@ -195,6 +196,7 @@ pub fn History.prepare(
   claim rules.is_served(self, result, desired, groups, hold_after)
   claim rules.is_no_more_than_needed(old self, result, desired, groups, hold_after)
   claim rules.only_records(old self, self, result)
+  claim not @is_forgotten
 
   update: Update? = match @need(desired, groups, hold_after) {
     :nothing => {

@@ -43,7 +43,21 @@ claim never uses files except [files.read, folder.lock, folder.save_record, fold
 // Whatever a command other than `forget` saves grew from the record that it loaded. Each command
 // repeats this, which keeps the proof short.
 claim before folder.save_record(_, saved) {
-  last folder.load_record returned loaded and (saved.grew_from(loaded) or forget called)
+  last folder.load_record returned loaded
+    and (saved.grew_from(loaded) or forgets_as_asked(loaded, saved))
+}
+
+// Only `forget` forgets a terminal, and nothing brings one back while it's out of the settings.
+claim before folder.save_record(_, saved) {
+  last folder.load_fleet returned fleet
+    and last folder.load_record returned loaded
+    and (saved.at_most_brings_back(fleet, loaded) or forgets_as_asked(loaded, saved))
+}
+
+spec fn forgets_as_asked(was: Record, now: Record) -> Bool {
+  any cli.read<Options> returned options {
+    options.command is :forget(ids) and now.forgets_just(ids, was)
+  }
 }
 
 // Whatever code lies between loading and saving, it takes an answer to confirm a message, and an
@@ -165,6 +179,12 @@ fn run(dir: Path, ack_files: [cli.FileOrDash]) -> u8 {
     last folder.load_record returned loaded and strikes_only_by_rejection(loaded, saved)
   }
 
+  claim before folder.save_record(_, saved) {
+    last folder.load_fleet returned read_fleet
+      and last folder.load_record returned loaded
+      and saved.at_most_brings_back(read_fleet, loaded)
+  }
+
   _lock = folder.lock(dir)
   fleet = folder.load_fleet(dir)
   var record = folder.load_record(dir)
@@ -174,6 +194,7 @@ fn run(dir: Path, ack_files: [cli.FileOrDash]) -> u8 {
     invariant record.grew_from(loaded)
     invariant is_explained_by_answers(loaded, record)
     invariant record.adds_no_message_to(loaded)
+    invariant record.forgets_same_terminals_as(loaded)
     invariant strikes_only_by_rejection(loaded, record)
 
     skipped += read_acknowledgments(edit record, fleet, file)
@@ -199,6 +220,7 @@ fn read_acknowledgments(edit record: Record, fleet: Fleet, file: cli.FileOrDash)
   claim record.grew_from(old record)
   claim is_explained_by_answers(old record, record)
   claim record.adds_no_message_to(old record)
+  claim record.forgets_same_terminals_as(old record)
   claim strikes_only_by_rejection(old record, record)
 
   var skipped = 0
@@ -227,6 +249,7 @@ fn read_outbox(edit record: Record, dir: Path) -> Int {
   claim record.grew_from(old record)
   claim record.settles_nothing_of(old record)
   claim record.adds_no_strike_to(old record)
+  claim record.forgets_same_terminals_as(old record)
 
   var skipped = 0
   folder.each_outbox_line(dir, (number, line) => {
@@ -311,6 +334,18 @@ fn retry(dir: Path, name: Text, ids: [Text]) {
 }
 
 fn forget(dir: Path, ids: [Text]) {
+  claim if succeeds { folder.save_record returned _ }
+  claim folder.save_outbox never called
+  claim before folder.save_record(_, saved) {
+    last folder.load_record returned loaded and saved.forgets_just(ids, loaded)
+  }
+
+  // No terminal that's in service loses its history.
+  claim before folder.save_record(_, _) {
+    last folder.load_fleet returned read_fleet
+      and every id in ids { not read_fleet.terminals.has(id) }
+  }
+
   _lock = folder.lock(dir)
   fleet = folder.load_fleet(dir)
   var record = folder.load_record(dir)

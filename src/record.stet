@@ -12,6 +12,8 @@ pub type Record { pub readonly histories: Map<Text, History> = Map() }
   claim every method except [acknowledge, let_go, forget] { @settles_nothing_of(old self) }
   // Only an answer gives a strike.
   claim every method except [acknowledge] { @adds_no_strike_to(old self) }
+  // Only `forget` forgets a terminal, and only a new message brings one back.
+  claim every method except [forget, prepare] { @forgets_same_terminals_as(old self) }
 
 pub Record is Bytes { is_saved = true }
 
@@ -75,12 +77,41 @@ pub spec fn Record.only_changes_strikes_of(self, earlier: Record) -> Bool {
   }
 }
 
+pub spec fn Record.forgets_same_terminals_as(self, earlier: Record) -> Bool {
+  every id: Text {
+    @history_of(id).is_forgotten == earlier.history_of(id).is_forgotten
+  }
+}
+
+// No terminal is newly forgotten, and none is brought back unless it's in the fleet.
+pub spec fn Record.at_most_brings_back(self, fleet: Fleet, earlier: Record) -> Bool {
+  every id: Text {
+    @history_of(id).is_forgotten == earlier.history_of(id).is_forgotten
+      or (fleet.terminals.has(id) and not @history_of(id).is_forgotten)
+  }
+}
+
+// These terminals were on record, and are forgotten but for their last versions. No other has
+// changed.
+pub spec fn Record.forgets_just(self, ids: [Text], earlier: Record) -> Bool {
+  every id: Text {
+    if ids.has(id) {
+      earlier.histories.has(id)
+        and @history_of(id).is_forgotten
+        and @history_of(id).last_version == earlier.history_of(id).last_version
+    } else {
+      identical(@histories.get(id), earlier.histories.get(id))
+    }
+  }
+}
+
 pub fn Record.prepare(edit self, fleet: Fleet, now: Moment) -> Outbox {
   // Sending never counts as confirmation, for any terminal.
   claim every id: Text { identical(@confirmed_by(id), (old self).confirmed_by(id)) }
 
   claim @serves(fleet, result)
   claim @awaits(result)
+  claim every id, _ in fleet.terminals { not @history_of(id).is_forgotten }
   claim every id, terminal in fleet.terminals {
     rules.is_no_more_than_needed(
       (old self).history_of(id),
@@ -106,6 +137,10 @@ pub fn Record.prepare(edit self, fleet: Fleet, now: Moment) -> Outbox {
     }
 
     invariant @awaits(outbox)
+    invariant every other, _ in fleet.terminals {
+      _rest.has(other) or not @history_of(other).is_forgotten
+    }
+
     invariant every other: Text {
       if fleet.terminals.has(other) and not _rest.has(other) {
         desired = fleet.terminals[other].desired
@@ -303,6 +338,7 @@ pub fn Record.release(edit self, fleet: Fleet, id: Text, name: Text) -> Bool {
 // Returns false if the terminal was forgotten already.
 pub fn Record.forget(edit self, id: Text) -> Bool {
   require @histories.has(id)
+  claim @forgets_just([id], old self)
 
   edit history = @histories[id]
   if history.is_forgotten { return false }
