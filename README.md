@@ -25,6 +25,7 @@ and any other gets a complete replacement. Delivering the messages is another pr
 | `show TERMINAL` | Compares a terminal's desired and confirmed settings, and lists its messages since and its holds |
 | `resend TERMINAL...` | Has the next run send a replacement, and clears the terminal's strikes. Use it when a terminal is reset or swapped, even if it's out of settings.json |
 | `retry SETTING [TERMINAL...]` | Clears the strikes against a setting's bundle on these terminals, or on all, so that the next run tries it again |
+| `forget TERMINAL...` | Clears terminals that have been taken out of settings.json from record.bin |
 
 They work in the current folder, or the one after `--dir`. The exit code is 0 for success, 1 if a run
 finished but skipped some lines, and 2 for an error. It's safe to run again after any of them.
@@ -77,6 +78,22 @@ terminals have holds, and `status` and `show` list each with the reason given fo
 **Rejections that lead to no hold, such as those that name nothing, are still retried and recorded without
 limit.**
 
+## Forgetting a retired terminal
+
+A terminal that's taken out of settings.json stays in record.bin until you `forget` it. No run has to have
+seen it go. An id that's in settings.json, or was never on record, is an error, and then nothing changes. One
+that's already forgotten is accepted, and isn't counted. `forget` waits for a run that's under way, and leaves
+any message in outbox.jsonl for the next run to remove.
+
+record.bin then has none of the terminal's settings, messages, rejections or strikes. It keeps the id, and at
+most 100 bytes more, for the last version. `resend` and `retry` refuse the id. The terminal's answers don't bring
+it back and aren't warned of as an unknown terminal's, so they can stay in the growing file.
+
+If the id is put in settings.json again, it's a new terminal, which gets a replacement from the next run. Its
+versions go on from the old terminal's last, so that the old answers can't confirm its messages.
+
+**Restoring an earlier backup of record.bin undoes `forget`.** The backup still has the terminal's settings.
+
 ## If record.bin is damaged or lost
 
 An answer names only a version, so the program has to learn of every version that's in use. The answered
@@ -85,11 +102,13 @@ ones are in the acknowledgments, and the rest in outbox.jsonl, so **keep the out
 Put back a backup of record.bin alone. Repeat any `resend` since the backup, and `resend` any terminal that
 has been out of settings.json since then. Give the first run every answer since the backup. Terminals that
 were sent anything in between get a replacement. Strikes go back to the backup's too, so repeat any `retry`
-after that run. A bundle that was held since the backup may have to be rejected again.
+after that run. A bundle that was held since the backup may have to be rejected again. Repeat any `forget`
+after that run too. If the id has gone to new hardware since, it's among those to `resend`. Leave out of
+`resend` any retired id that was already forgotten in the backup, since it would be refused.
 
 With no backup, start afresh. Turn the outbox into answers first, and give the run those and all the old
-ones. Every terminal gets a replacement. Those that are out of settings.json are forgotten, and their
-answers are skipped.
+ones. Every terminal gets a replacement. Those that are out of settings.json become unknown, even if they
+were forgotten, and their answers are skipped with a warning.
 
     sed 's/,"kind":.*/,"result":"wrong_base"}/' outbox.jsonl >> unanswered.jsonl
     rm -f record.bin outbox.jsonl
@@ -134,12 +153,17 @@ Most of the terms that the claims use are in [src/rules.stet](src/rules.stet).
 
 **Proved of every record that a command saves:**
 
-- It grew from the one that the command loaded. No history is dropped, no confirmed or last version goes
-  down, and no version that was in use is given to another message.
+- Unless the command is `forget`, it grew from the one that the command loaded. No history is dropped, no
+  confirmed or last version goes down, and no version that was in use is given to another message.
+- After `forget`, each terminal that it was given is forgotten, and has the same last version. Each was on
+  record, and none is in the settings that it read. Every other terminal's history is just as it was.
+- No other command forgets a terminal, and none brings one back while it's out of the settings.
+- A forgotten terminal has no confirmed settings, messages, refusals or strikes.
 - It has taken in no answer but those that were read, and all of them before any new message was numbered.
   After `resend`, it doubts all that those terminals were sent, and has none of their strikes. `retry`
   changes no terminal's history, except to clear strikes.
-- A terminal's confirmed version is the one that was loaded, or one that a line just read says it applied.
+- A terminal's confirmed version is the one that was loaded, or one that a line just read says it applied,
+  or none if it's forgotten.
 - An unanswered message that was loaded is still there, unless a line just read refuses it, or the terminal
   has confirmed it or a newer one, or is in doubt up to that version. This and the last hold whatever code
   runs between loading and saving. `status` and `show` judge by the record just as it was loaded.
@@ -152,13 +176,14 @@ Most of the terms that the claims use are in [src/rules.stet](src/rules.stet).
 
 - Given a terminal's own settings, its store's and its chain's, the most specific wins.
 - Sending confirms nothing and ends no doubt. A terminal whose condition is known gets no replacement.
-- No step but taking in an answer confirms a message. Only that and letting go forget an unanswered one.
+- No step but taking in an answer confirms a message. Only that, letting go and forgetting its terminal drop
+  an unanswered one.
 - Letting go keeps a terminal's four newest unanswered messages, or all if it has fewer. It puts the
   terminal in doubt up to the newest of the others, and no further.
 - A version from the old outbox that's beyond the terminal's last, by at most a million, becomes its last
   and puts it in doubt. One that isn't beyond it changes nothing.
-- An answer is taken in exactly if its terminal is in settings.json or on record, and its version is at
-  most a million beyond the terminal's last. It changes no other terminal's history.
+- An answer is taken in exactly if its terminal is in settings.json or on record, even as forgotten, and its
+  version is at most a million beyond the terminal's last. It changes no other terminal's history.
 - `applied`, for an unanswered message, confirms that message's settings, and no other answer confirms any.
   A refusal ends the wait for its message, so that it isn't offered again.
 - An answer about an earlier version than the confirmed one changes nothing. Any other puts the terminal
@@ -176,14 +201,16 @@ These are only tested:
 - The files' names, the lock, and that outbox.jsonl is replaced whole.
 - That an unanswered message keeps its version from run to run, and that terminals do catch up.
 - That a rejection gives every strike that it should, and which strikes a run and `retry` clear.
+- That `forget` accepts every id that it should, that `resend` and `retry` refuse a forgotten one, and the
+  limit of 100 bytes.
 - What the commands print, including `run`'s count of terminals that are up to date, the counts of rejections
   and holds, and how long a terminal has waited.
 
 One test plays the whole command against simulated terminals, on a network that loses, repeats and
 reorders. They repeat their answers, go unheard through several changes, leave settings.json and return,
-have settings held and retried, and are reset with and without a `resend`, and record.bin is restored from
-backups. Other tests overlap two commands, or stop one with a kill, a power cut or a disk error, and check
-both the record and the outbox.
+have settings held and retried, are reset with and without a `resend`, and are forgotten and replaced, and
+record.bin is restored from backups. Other tests overlap two commands, or stop one with a kill, a power cut
+or a disk error, and check both the record and the outbox.
 
 **Checked at run time:** record.bin's checksum, and that its versions fit together, each time that it's
 read. A record from before there were checksums gets one when it's next saved. Records from earlier
@@ -192,4 +219,5 @@ releases still open, but those releases call a newer one damaged.
 A run on 100,000 terminals with 19 settings each takes 1 to 3 seconds, and 1 to 2 GB of memory, if
 each has one unanswered message at most. If they're all silent, it levels off at 3 GB and a record.bin of
 330 MB, however many changes they miss. For 1,000 terminals that's 30 MB and 3.3 MB. One hold on each of
-the 100,000 adds little. With 19 on each, a run or `status` takes 5 seconds and up to 4 GB.
+the 100,000 adds little. With 19 on each, a run or `status` takes 5 seconds and up to 4 GB. Forgetting
+50,000 of them takes under a second.
