@@ -134,13 +134,15 @@ were forgotten, and their answers are skipped with a warning.
 
 ## What's proved, and what's only tested
 
-Most of the terms that the claims use are in [src/rules.stet](src/rules.stet).
+A terminal is *in doubt* up to a version if the record can't vouch for what it holds until it confirms a newer
+one. Its *last version* is the highest that the record has heard of. Most of the terms that the claims use are in
+[src/rules.stet](src/rules.stet).
 
 **Proved of every outbox that a run writes,** going by the settings that it read and the record that it saved:
 
 - The desired settings are exactly what settings.json asks, except that each held bundle is, whole, as the
-  terminal last confirmed it. A bundle is held just if N or more different messages have a strike against
-  the values that settings.json asks for it, and those aren't what the terminal last confirmed.
+  terminal last confirmed it. A bundle is held exactly when the values that settings.json asks for it have
+  strikes from at least `hold_after` different messages, and aren't what the terminal last confirmed.
 - An update starts from the confirmed version, and applying it to the confirmed settings gives exactly
   the desired ones. A replacement has the desired settings.
 - An update with one setting of a group has every other that the terminal has or should have. It has no
@@ -153,23 +155,22 @@ Most of the terms that the claims use are in [src/rules.stet](src/rules.stet).
 
 **Proved of every record that a command saves:**
 
-- Unless the command is `forget`, it grew from the one that the command loaded. No history is dropped, no
-  confirmed or last version goes down, and no version that was in use is given to another message.
+- Unless the command is `forget`, no terminal is dropped from the record that it loaded, and no confirmed or
+  last version goes down. Each new message is numbered above its terminal's last version in that record.
 - After `forget`, each terminal that it was given is forgotten, and has the same last version. Each was on
   record, and none is in the settings that it read. Every other terminal's history is just as it was.
 - No other command forgets a terminal, and none brings one back while it's out of the settings.
 - A forgotten terminal has no confirmed settings, messages, refusals or strikes.
-- It has taken in no answer but those that were read, and all of them before any new message was numbered.
-  After `resend`, it doubts all that those terminals were sent, and has none of their strikes. `retry`
-  changes no terminal's history, except to clear strikes.
+- An answer is taken in only if it was read, and never after the run has numbered a new message.
+- After `resend`, each terminal that it was given is in doubt up to its last version, and has no strikes.
+- `retry` changes no terminal's history, except to clear strikes.
 - A terminal's confirmed version is the one that was loaded, or one that a line just read says it applied,
   or none if it's forgotten.
 - An unanswered message that was loaded is still there, unless a line just read refuses it, or the terminal
-  has confirmed it or a newer one, or is in doubt up to that version. This and the last hold whatever code
-  runs between loading and saving. `status` and `show` judge by the record just as it was loaded.
+  has confirmed it or a newer one, or is in doubt up to that version.
 - Each strike was in the record that was loaded, against the same values, or else a line just read has that
   terminal rejecting an unanswered message with those very values, and naming a setting of the bundle.
-- Its bytes read back as the same record. A command starts from an empty one only if it found neither a
+- The saved bytes read back as the same record. A command starts from an empty one only if it found neither a
   record nor an outbox.
 
 **Proved of each step in memory:**
@@ -190,19 +191,20 @@ Most of the terms that the claims use are in [src/rules.stet](src/rules.stet).
   in doubt in just the cases that NOTES.md lists.
 - No true answer, however late, makes the record rule out the version that the terminal is really at.
 - The terminals that are found to lag are just those that aren't known to hold all that settings.json asks.
-  That includes every terminal with a hold.
+  That includes every terminal with a hold. `status` and `show` judge by the record just as it was loaded.
 
-**Where the proofs stop.** They're about one command at a time, and assume that terminals act as above.
+**Where the proofs stop.** They're about one command at a time, and assume that terminals act as above. They go
+by the record that was loaded, so they don't show that a restored or fresh one knows of every version in use.
 These are only tested:
 
 - Reading settings.json, including which store and chain a terminal inherits from.
-- The JSON of messages and answers, and that every line of the answers and of the old outbox is handed to
-  the record.
+- The JSON of messages and answers, that every message gets its line in outbox.jsonl, and that every line of
+  the answers and of the old outbox is handed to the record.
 - The files' names, the lock, and that outbox.jsonl is replaced whole.
 - That an unanswered message keeps its version from run to run, and that terminals do catch up.
 - That a rejection gives every strike that it should, and which strikes a run and `retry` clear.
-- That `forget` accepts every id that it should, that `resend` and `retry` refuse a forgotten one, and the
-  limit of 100 bytes.
+- That each command accepts all that it should, that `resend` and `retry` refuse a forgotten id, and that a
+  forgotten terminal takes at most 100 bytes besides its id.
 - What the commands print, including `run`'s count of terminals that are up to date, the counts of rejections
   and holds, and how long a terminal has waited.
 
