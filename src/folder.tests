@@ -1,5 +1,6 @@
 // Tests that a command keeps to one folder, by running the real main on a simulated machine.
 import file_details
+import sim
 import server/scenarios { read_file_bytes, run_command, start_command, write_file }
 import ./main
 import ./setups { Setup, answer }
@@ -66,5 +67,75 @@ test "a run doesn't undo a resend in a copy that has taken its folder's place" w
     exit_code = run.wait_for_exit(1s)
     expect run_command("--dir east run").stdout.ends_with("0 updates, 1 replacement.\n")
     expect exit_code == 2
+  })
+}
+
+table Command | arguments: Str {
+  run         | "run answers"
+  resend      | "resend T"
+  retry       | "retry a"
+  forget      | "forget U"
+  status      | "status"
+  show        | "show T"
+}
+
+// What a command prints, and the files that it leaves, when it has a copy of this folder to itself.
+fn undisturbed(command: Command, dir: Str) -> (Text, List<List<u8>>) {
+  fill("copy", files_in(dir))
+  outcome = run_command("--dir copy {command.arguments}")
+  expect outcome.exit_code == 0
+  (outcome.stdout, files_in("copy"))
+}
+
+test "whenever its folder is replaced, a command works on one folder alone" with scenarios {
+  with_two_fleets(() => {
+    write_file("answers", answer(1, "applied", "U"))
+    command = each(Command.all)
+    (east, west) = (files_in("east"), files_in("west"))
+    (east_output, east_after) = undisturbed(command, "east")
+    (west_output, west_after) = undisturbed(command, "west")
+
+    is_link = each(true, false)
+    operation = each(1..=60)
+    (outcome, replaced) = sim.pause_at_file_operation(
+      operation,
+      1m,
+      () => run_command("--dir {if is_link { "current" } else { "east" }} {command.arguments}"),
+      _ => if is_link { relink_to_west() } else { _ = io.swap("east", "west") },
+    )
+
+    if operation == 60 { expect replaced is none }  // So no operation was left out.
+    if replaced is not none and not is_link { _ = io.swap("east", "west") }
+    now = (outcome.stdout, files_in("east"), files_in("west"))
+    if outcome.exit_code == 2 {
+      // A run may stop between saving the record and the outbox.
+      expect replaced is not none
+      expect now == ("", east, west) or now == ("", east_after[..2] + east[2..], west)
+    } else {
+      expect outcome.exit_code == 0
+      expect now == (east_output, east_after, west) or now == (west_output, east, west_after)
+    }
+  })
+}
+
+test "the folder's files may be links to others inside it" with scenarios {
+  with_two_fleets(() => {
+    (_, expected) = undisturbed(:resend, "east")
+    io.make_folders("east/kept")
+    for name in file_names {
+      io.rename("east/{name}", "east/kept/{name}")
+      file_details.make_symlink_below(io.Folder.open_to_edit("east"), name, "kept/{name}")
+    }
+
+    expect run_command("--dir current resend T").exit_code == 0
+    expect files_in("east/kept") == expected
+    expect run_command("--dir current run").exit_code == 0
+    expect files_in("east/kept")[2].contains(`"version":2`)
+
+    // A first run makes the record where its link leads.
+    io.remove("east/kept/record.bin")
+    io.remove("east/outbox.jsonl")
+    expect run_command("--dir current run").exit_code == 0
+    expect io.exists("east/kept/record.bin")
   })
 }
