@@ -23,6 +23,7 @@ None.
 13. Only `forget` forgets a terminal, and never one that's in settings.json.
 14. Forgetting a terminal changes nothing for any other.
 15. No setting or reason of a forgotten terminal is left in its record.
+16. A command never saves one folder's record or outbox in another.
 
 The owner accepts two limits on these, which README.md gives under "Two limits".
 
@@ -77,6 +78,8 @@ The owner accepts two limits on these, which README.md gives under "Two limits".
 - A terminal that's taken out of settings.json gets no messages, but keeps its history for its return,
   unless it's forgotten.
 - The folder's files can't be symbolic links to anywhere outside it.
+- A command stops with an error if it finds that its folder has been moved or replaced, or that the link to it
+  leads elsewhere, even if it was only waiting its turn.
 - A run waits for another that's under way, even one that's waiting for standard input, and so do
   `resend` and `retry`. It refuses to start if record.bin is damaged, or is missing while outbox.jsonl is
   there.

@@ -6,7 +6,7 @@ import json
 import system
 import ./bundles { Bundle }
 import ./fleet { Fleet }
-import ./folder
+import ./folder { Folder }
 import ./history { History }
 import ./lag
 import ./record { Record, Stray }
@@ -38,7 +38,12 @@ data NotRetired { id: Text }
 data NeverOnRecord { id: Text }
 
 // The claims below cover all that's written, since nothing else writes a file.
-claim never uses files except [files.read, folder.lock, folder.save_record, folder.save_outbox]
+claim never uses files except [
+  files.read,
+  folder.open_to_edit,
+  folder.save_record,
+  folder.save_outbox,
+]
 
 // Whatever a command other than `forget` saves grew from the record that it loaded. Each command
 // repeats this, which keeps the proof short.
@@ -165,7 +170,7 @@ claim before folder.save_outbox(_, _) {
   last folder.save_record(_, saved) returned _ and saved.awaits_few()
 }
 
-fn run(dir: Path, ack_files: [cli.FileOrDash]) -> u8 {
+fn run(dir: Folder, ack_files: [cli.FileOrDash]) -> u8 {
   claim if succeeds { folder.save_outbox returned _ }
   claim before folder.save_record(_, saved) {
     last folder.load_record returned loaded and saved.grew_from(loaded)
@@ -185,7 +190,6 @@ fn run(dir: Path, ack_files: [cli.FileOrDash]) -> u8 {
       and saved.at_most_brings_back(read_fleet, loaded)
   }
 
-  _lock = folder.lock(dir)
   fleet = folder.load_fleet(dir)
   var record = folder.load_record(dir)
   spec loaded = record
@@ -245,7 +249,7 @@ fn read_acknowledgments(edit record: Record, fleet: Fleet, file: cli.FileOrDash)
 
 // Returns how many lines it skipped. A record that was restored from a backup may lack the latest
 // messages, and until they're answered, only the outbox shows that their versions are in use.
-fn read_outbox(edit record: Record, dir: Path) -> Int {
+fn read_outbox(edit record: Record, dir: Folder) -> Int {
   claim record.grew_from(old record)
   claim record.settles_nothing_of(old record)
   claim record.adds_no_strike_to(old record)
@@ -273,7 +277,7 @@ fn warn_of_skipped_line(file: Str, number: Int, why: Str) {
   Log.line(error_line("{file}:{number}: skipped: {why}"))
 }
 
-fn resend(dir: Path, ids: [Text]) {
+fn resend(dir: Folder, ids: [Text]) {
   // It saves a record that doubts all that these terminals were sent, and has none of their
   // strikes.
   claim if succeeds { folder.save_record returned _ }
@@ -288,7 +292,6 @@ fn resend(dir: Path, ids: [Text]) {
     }
   }
 
-  _lock = folder.lock(dir)
   fleet = folder.load_fleet(dir)
   var record = folder.load_record(dir)
   for id in ids {
@@ -301,7 +304,7 @@ fn resend(dir: Path, ids: [Text]) {
   io.write_stdout(reports.resend_summary(fleet, Set.of(ids)))
 }
 
-fn retry(dir: Path, name: Text, ids: [Text]) {
+fn retry(dir: Folder, name: Text, ids: [Text]) {
   claim if succeeds { folder.save_record returned _ }
   claim before folder.save_record(_, saved) {
     last folder.load_record returned loaded and saved.grew_from(loaded)
@@ -315,7 +318,6 @@ fn retry(dir: Path, name: Text, ids: [Text]) {
       and saved.adds_no_strike_to(loaded)
   }
 
-  _lock = folder.lock(dir)
   fleet = folder.load_fleet(dir)
   if not fleet.names.has(name) { fail NoSuchSetting { name } }
   var record = folder.load_record(dir)
@@ -333,7 +335,7 @@ fn retry(dir: Path, name: Text, ids: [Text]) {
   io.write_stdout(reports.retry_summary(released))
 }
 
-fn forget(dir: Path, ids: [Text]) {
+fn forget(dir: Folder, ids: [Text]) {
   claim if succeeds { folder.save_record returned _ }
   claim folder.save_outbox never called
   claim before folder.save_record(_, saved) {
@@ -346,7 +348,6 @@ fn forget(dir: Path, ids: [Text]) {
       and every id in ids { not read_fleet.terminals.has(id) }
   }
 
-  _lock = folder.lock(dir)
   fleet = folder.load_fleet(dir)
   var record = folder.load_record(dir)
   var forgotten = 0
@@ -360,7 +361,7 @@ fn forget(dir: Path, ids: [Text]) {
   io.write_stdout(reports.forget_summary(forgotten))
 }
 
-fn status(dir: Path) {
+fn status(dir: Folder) {
   // It judges by the record as it was saved, with nothing forgotten or assumed.
   claim before lag.laggards(_, record) {
     last folder.load_record returned loaded and identical(record, loaded)
@@ -369,7 +370,7 @@ fn status(dir: Path) {
   io.write_stdout(reports.status(folder.load_fleet(dir), folder.load_record(dir)))
 }
 
-fn show(dir: Path, id: Str) {
+fn show(dir: Folder, id: Str) {
   claim before History.need(history, _, _) {
     last folder.load_record returned loaded and identical(history, loaded.history_of(id))
   }
@@ -386,15 +387,15 @@ fn report_error(message: Str) -> u8 { io.report(2, error_line(message)) }
 
 fn main() -> u8 {
   options = cli.read<Options>("owed") catch e { return cli.report(e) }
-  dir: Path = if options.dir is some(named) { named.path() } else { "." }
+  path: Path = if options.dir is some(named) { named.path() } else { "." }
   {
     match options.command {
-      :run(ack_files) => return run(dir, ack_files)
-      :status => status(dir)
-      :resend(ids) => resend(dir, ids)
-      :retry(name, ids) => retry(dir, name, ids)
-      :forget(ids) => forget(dir, ids)
-      :show(id) => show(dir, id)
+      :run(ack_files) => return run(folder.open_to_edit(path), ack_files)
+      :status => status(folder.open_to_read(path))
+      :resend(ids) => resend(folder.open_to_edit(path), ids)
+      :retry(name, ids) => retry(folder.open_to_edit(path), name, ids)
+      :forget(ids) => forget(folder.open_to_edit(path), ids)
+      :show(id) => show(folder.open_to_read(path), id)
     }
   } catch failure {
     return match failure {

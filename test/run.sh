@@ -32,6 +32,17 @@ cp shop/settings.json afresh
   [ "$(grep -c '"version":2,"kind":"replace"' outbox.jsonl)" = 3 ]
 )
 
+# A run saves nothing in the folder that its link is pointed at while it waits for its answers.
+ln -s shop current
+cksum afresh/* > before
+mkfifo answers
+"$PROGRAM" --dir current run answers &
+{ ln -sfn afresh current; } > answers
+code=0
+wait $! || code=$?
+[ "$code" = 2 ]
+cksum afresh/* | cmp - before
+
 # A mistyped folder is an error, and isn't created.
 code=0
 "$PROGRAM" --dir shpo run || code=$?
