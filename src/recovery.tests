@@ -1,5 +1,6 @@
 // Follows README.md's steps for a damaged or lost record.bin, by running the real main on a
 // simulated machine.
+import json
 import server/scenarios { read_file, read_file_bytes, remove_file, run_command, write_file }
 import ./main
 import ./setups { Setup, answer }
@@ -19,11 +20,20 @@ fn Setup.start_afresh(self, answers: Str) {
   _ = run_command("run -", input: "{answers}{unanswered.join("")}")
 }
 
-fn Setup.restore(self, backup: [u8], answers: Str, resent: Str, forgotten: Str) {
+// Gives a command all these ids at once, if there are any.
+fn Setup.repeat(self, command: Str, ids: [Text]) {
+  if not ids.is_empty() { @command("{command} {ids.join(" ")}") }
+}
+
+// What staff know of the time since a backup. They don't know what's in it.
+data Diary { resent: List<Text> = [], retried: List<Text> = [], forgotten: List<Text> = [] }
+
+fn Setup.restore(self, backup: [u8], answers: Str, diary: Diary) {
   write_file("record.bin", backup)
-  @command("resend {resent}")
+  @repeat("resend", diary.resent)
   @run(answers)
-  @command("forget {forgotten}")
+  @repeat("retry a", diary.retried)
+  @repeat("forget", diary.forgotten)
 }
 
 test "starting afresh while a terminal is away doesn't use its version again" with scenarios {
@@ -63,10 +73,132 @@ test "a backup can be restored though a terminal has come and gone since" with s
     setup.run(answers)
     setup.command("forget U")
     setup.ids = ["T"]
-    setup.restore(backup, answers, resent: "T U", forgotten: "U")
+    setup.restore(backup, answers, Diary { resent: ["T", "U"], forgotten: ["U"] })
 
     expect outbox_text().starts_with(`{"terminal":"T","version":2,"kind":"replace"`)
     expect setup.command("forget U") == "Forgot 0 terminals.\n"
     expect setup.run(answers + answer(1, "applied", "U")).starts_with("Up to date: 0 of 1")
+  })
+}
+
+type Id = p | q | r
+
+type Step =
+  | put_in(Id)
+  | take_out(Id)
+  | change
+  | run
+  | confirm(Id)  // Adds an answer to the terminal's message in the outbox, if it has one.
+  | resend(Id)
+  | retry(Id)
+  | retire(Id)
+
+type Steps = List<Step> where it.size <= 12
+
+data Story {
+  setup: Setup = Setup { ids: ["p"] },
+  answers: Text = "",
+  diary: Diary = Diary {},
+  messages: Map<(Text, Int), Text> = Map(),
+}
+
+// The version and the line of each terminal's message in the outbox.
+fn offers() -> Map<Text, (Int, Text)> {
+  Map.of(outbox_text().lines(), line => {
+    message = json.parse(line)
+    (message.at("terminal").text(), (message.at("version").int(), line))
+  })
+}
+
+// Returns whether the command was accepted.
+fn Story.try_command(self, arguments: Str) -> Bool {
+  @setup.write()
+  run_command(arguments).exit_code == 0
+}
+
+fn Story.play(edit self, step: Step) {
+  match step {
+    :put_in(id) => {
+      @setup.ids.push_unique(id.name)
+      @diary.forgotten.retain(other => other != id.name)
+    }
+    :take_out(id) => if @setup.ids.has(id.name) {
+      @setup.ids.retain(other => other != id.name)
+      @diary.resent.push(id.name)
+    }
+    :change => @setup.settings["a"] += 1
+    :run => {
+      @setup.run(@answers)
+      for id, (version, line) in offers() { @messages[(id, version)] = line }
+    }
+    :confirm(id) => if offers().get(id.name) is some((version, _)) {
+      @answers += answer(version, "applied", id.name)
+    }
+    :resend(id) => if @try_command("resend {id.name}") { @diary.resent.push(id.name) }
+    :retry(id) => if @try_command("retry a {id.name}") { @diary.retried.push(id.name) }
+    :retire(id) => {
+      @play(:take_out(id))
+      if @try_command("forget {id.name}") { @diary.forgotten.push(id.name) }
+    }
+  }
+}
+
+// Each terminal's highest version in the outbox or the answers.
+fn Story.highest_versions(self) -> Map<Text, Int> {
+  var highest = Map<Text, Int>()
+  for line in "{outbox_text()}{@answers}".lines() {
+    parsed = json.parse(line)
+    edit version = highest.get_or_insert(parsed.at("terminal").text(), 0)
+    version = max(version, parsed.at("version").int())
+  }
+
+  highest
+}
+
+fn Story.expect_no_reuse(self, highest: Map<Text, Int>) {
+  for id, (version, line) in offers() {
+    expect version > (highest.get(id) else 0) or @messages.get((id, version)) == line
+  }
+}
+
+test "recovery needs no knowledge of the backup, and uses no version again" (
+  before: Steps,
+  since: Steps,
+  has_backup: Bool,
+  runs_often: Bool,
+) with scenarios {
+  scenarios.run(main.main, autostart: false, () => {
+    var story = Story {}, backup = List<u8>()
+    story.play(:run)
+    for part in [before, since] {
+      backup = saved_bytes()
+      if has_backup { story.diary = Diary {} }
+      for step in part {
+        if runs_often { story.play(:run) }
+        story.play(step)
+      }
+    }
+
+    highest = story.highest_versions()
+    if has_backup {
+      story.setup.restore(backup, story.answers, story.diary)
+    } else {
+      story.setup.start_afresh(story.answers)
+      story.setup.repeat("forget", story.diary.forgotten)
+    }
+
+    // No answer is warned of, and what was forgotten is so again.
+    story.expect_no_reuse(highest)
+    story.setup.run(story.answers)
+    for id in story.diary.forgotten {
+      expect story.setup.command("forget {id}") == "Forgot 0 terminals.\n"
+    }
+
+    // The old answers needn't be read again when the terminals come back.
+    for id in Id.all { story.play(:put_in(id)) }
+    story.play(:change)
+    story.setup.run()
+    story.expect_no_reuse(highest)
+    for id in story.diary.resent { expect offers()[id].1.contains(`"kind":"replace"`) }
   })
 }
