@@ -24,6 +24,8 @@ None.
 14. Forgetting a terminal changes nothing for any other.
 15. No setting or reason of a forgotten terminal is left in its record.
 16. A command never saves one folder's record or outbox in another.
+17. After README.md's recovery steps, no version in the kept outbox or the answers is used again, even for
+    a terminal that was out of settings.json.
 
 The owner accepts two limits on these, which README.md gives under "Two limits".
 
@@ -38,6 +40,8 @@ The owner accepts two limits on these, which README.md gives under "Two limits".
 - `resend` takes any id that's in settings.json or on record, and counts those in settings.json. Each
   other id gets one line after that, in the order first given. An id in neither place is refused, and
   nothing changes. For `resend` and `retry`, a forgotten terminal isn't on record.
+- With `--recovering`, no id is refused or warned of as unknown. One that `resend` or `forget` is given, or that an
+  answer names, stays on record from then on. A forgotten one stays forgotten.
 - `forget` names the first id that it refuses, as `resend` does.
 - A forgotten terminal keeps its id and its last version. New hardware with that id is numbered on from there.
 - An answer or a line of the outbox can raise a forgotten terminal's last version, and does nothing else. It's
@@ -82,4 +86,4 @@ The owner accepts two limits on these, which README.md gives under "Two limits".
   leads elsewhere, even if it was only waiting its turn.
 - A run waits for another that's under way, even one that's waiting for standard input, and so do
   `resend` and `retry`. It refuses to start if record.bin is damaged, or is missing while outbox.jsonl is
-  there.
+  there. Only `run` with `--recovering` goes on from a missing one.

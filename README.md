@@ -99,20 +99,33 @@ versions go on from the old terminal's last, so that the old answers can't confi
 An answer names only a version, so the program has to learn of every version that's in use. The answered
 ones are in the acknowledgments, and the rest in outbox.jsonl, so **keep the outbox as it is**.
 
-Put back a backup of record.bin alone. Repeat any `resend` since the backup, and `resend` any terminal that
-has been out of settings.json since then. Give the first run every answer since the backup. Terminals that
-were sent anything in between get a replacement. Strikes go back to the backup's too, so repeat any `retry`
-after that run. A bundle that was held since the backup may have to be rejected again. Repeat any `forget`
-after that run too. If the id has gone to new hardware since, it's among those to `resend`. Leave out of
-`resend` any retired id that was already forgotten in the backup, since it would be refused.
+Stop any scheduled runs until you're done, and give each command `--recovering`. With that, `resend`, `retry` and
+`forget` take ids that the record lacks or has forgotten, and `run` takes in every terminal's answers, so you needn't
+know what a backup has. It lets a mistyped id through too, so use it for nothing else. Any step can be run again.
 
-With no backup, start afresh. Turn the outbox into answers first, and give the run those and all the old
-ones. Every terminal gets a replacement. Those that are out of settings.json become unknown, even if they
-were forgotten, and their answers are skipped with a warning.
+**With a backup:**
 
-    sed 's/,"kind":.*/,"result":"wrong_base"}/' outbox.jsonl >> unanswered.jsonl
-    rm -f record.bin outbox.jsonl
-    owed run acks.jsonl unanswered.jsonl
+1. Put back record.bin alone.
+2. `resend` each terminal that, since the backup, has had a `resend` or been out of settings.json. That includes
+   those that were forgotten, whether or not the id has gone to new hardware.
+3. Run, with every answer since the backup. Terminals that were sent anything in between get a replacement.
+4. Repeat any `retry` since the backup, as strikes go back to the backup's. A bundle that was held since then may
+   have to be rejected again.
+5. Repeat any `forget` since the backup, except for ids that have been put in settings.json again.
+
+For example, if T1 has been away for repair and T2 was forgotten:
+
+    cp backup/record.bin record.bin
+    owed --recovering resend T1 T2
+    owed --recovering run acks.jsonl
+    owed --recovering forget T2
+
+**With no backup,** start afresh, and give the run all the old answers. Every terminal gets a replacement, now or when
+it's back in settings.json. Then repeat every `forget`, except for ids that have been put in settings.json again.
+
+    rm -f record.bin
+    owed --recovering run acks.jsonl
+    owed --recovering forget T2
 
 ## What a terminal has to do
 

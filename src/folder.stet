@@ -61,12 +61,13 @@ pub fn load_fleet(dir: Folder) -> Fleet {
   }
 }
 
-pub fn load_record(dir: Folder) -> Record {
-  // It's the record that was read, or an empty one only if there was no outbox and no record.
+pub fn load_record(dir: Folder, may_start_afresh: Bool = false) -> Record {
+  // It's the record that was read, or an empty one only if there was none. Then there was no outbox
+  // either, unless that was allowed for.
   claim if succeeds {
     (last io.Folder.read returned contents
         and identical(record_file.decode(contents), some(result)))
-      or (last io.Folder.exists returned false
+      or ((may_start_afresh or last io.Folder.exists returned false)
         and io.Folder.read failed io.Error { reason: :missing, .. }
         and result.histories.is_empty())
   }
@@ -78,7 +79,7 @@ pub fn load_record(dir: Folder) -> Record {
   })
 
   saved = found else {
-    if not has_run { return Record.new() }
+    if may_start_afresh or not has_run { return Record.new() }
 
     // Starting afresh would give new messages the versions of old ones.
     fail BadFile { message: "record.bin is missing, but outbox.jsonl shows that there was one" }

@@ -16,7 +16,8 @@ import ./wire
 
 // Prepares the settings updates that payment terminals are still owed.
 data Options {
-  dir: cli.File?,  // the folder that has settings.json (default: this one)
+  dir: cli.File?,    // the folder that has settings.json (default: this one)
+  recovering: Bool,  // record.bin was restored or lost, so take terminals that it doesn't have
   command: Command,
 }
 
@@ -170,7 +171,7 @@ claim before folder.save_outbox(_, _) {
   last folder.save_record(_, saved) returned _ and saved.awaits_few()
 }
 
-fn run(dir: Folder, ack_files: [cli.FileOrDash]) -> u8 {
+fn run(dir: Folder, ack_files: [cli.FileOrDash], is_recovering: Bool) -> u8 {
   claim if succeeds { folder.save_outbox returned _ }
   claim before folder.save_record(_, saved) {
     last folder.load_record returned loaded and saved.grew_from(loaded)
@@ -191,7 +192,7 @@ fn run(dir: Folder, ack_files: [cli.FileOrDash]) -> u8 {
   }
 
   fleet = folder.load_fleet(dir)
-  var record = folder.load_record(dir)
+  var record = folder.load_record(dir, may_start_afresh: is_recovering)
   spec loaded = record
   var skipped = 0
   for file in ack_files {
@@ -201,7 +202,7 @@ fn run(dir: Folder, ack_files: [cli.FileOrDash]) -> u8 {
     invariant record.forgets_same_terminals_as(loaded)
     invariant strikes_only_by_rejection(loaded, record)
 
-    skipped += read_acknowledgments(edit record, fleet, file)
+    skipped += read_acknowledgments(edit record, fleet, file, is_recovering)
   }
 
   spec answered = record
@@ -220,7 +221,12 @@ fn run(dir: Folder, ack_files: [cli.FileOrDash]) -> u8 {
 }
 
 // Returns how many lines it skipped. One terminal's bad line mustn't hold up the whole fleet.
-fn read_acknowledgments(edit record: Record, fleet: Fleet, file: cli.FileOrDash) -> Int {
+fn read_acknowledgments(
+  edit record: Record,
+  fleet: Fleet,
+  file: cli.FileOrDash,
+  is_recovering: Bool,
+) -> Int {
   claim record.grew_from(old record)
   claim is_explained_by_answers(old record, record)
   claim record.adds_no_message_to(old record)
@@ -233,7 +239,11 @@ fn read_acknowledgments(edit record: Record, fleet: Fleet, file: cli.FileOrDash)
     invariant record.adds_no_message_to(old record)
     invariant strikes_only_by_rejection(old record, record)
 
-    record.acknowledge(fleet, wire.parse_acknowledgment(line)) catch failure {
+    {
+      ack = wire.parse_acknowledgment(line)
+      if is_recovering { record.admit(ack.terminal) }
+      record.acknowledge(fleet, ack)
+    } catch failure {
       why: Text = match failure {
         json.Error(e) => e.public_message()
         Stray(stray) => stray.explanation
@@ -277,7 +287,7 @@ fn warn_of_skipped_line(file: Str, number: Int, why: Str) {
   Log.line(error_line("{file}:{number}: skipped: {why}"))
 }
 
-fn resend(dir: Folder, ids: [Text]) {
+fn resend(dir: Folder, ids: [Text], is_recovering: Bool) {
   // It saves a record that doubts all that these terminals were sent, and has none of their
   // strikes.
   claim if succeeds { folder.save_record returned _ }
@@ -295,7 +305,8 @@ fn resend(dir: Folder, ids: [Text]) {
   fleet = folder.load_fleet(dir)
   var record = folder.load_record(dir)
   for id in ids {
-    if not record.knows(fleet, id) { fail NoSuchTerminal { id } }
+    if not (is_recovering or record.knows(fleet, id)) { fail NoSuchTerminal { id } }
+    if is_recovering { record.admit(id) }
     record.doubt(id)
     record.clear_strikes(id)
   }
@@ -304,7 +315,7 @@ fn resend(dir: Folder, ids: [Text]) {
   io.write_stdout(reports.resend_summary(fleet, Set.of(ids)))
 }
 
-fn retry(dir: Folder, name: Text, ids: [Text]) {
+fn retry(dir: Folder, name: Text, ids: [Text], is_recovering: Bool) {
   claim if succeeds { folder.save_record returned _ }
   claim before folder.save_record(_, saved) {
     last folder.load_record returned loaded and saved.grew_from(loaded)
@@ -322,7 +333,7 @@ fn retry(dir: Folder, name: Text, ids: [Text]) {
   if not fleet.names.has(name) { fail NoSuchSetting { name } }
   var record = folder.load_record(dir)
   for id in ids {
-    if not record.knows(fleet, id) { fail NoSuchTerminal { id } }
+    if not (is_recovering or record.knows(fleet, id)) { fail NoSuchTerminal { id } }
   }
 
   chosen: List<Text> = if ids.is_empty() { record.histories.keys() } else { copy ids }
@@ -335,11 +346,17 @@ fn retry(dir: Folder, name: Text, ids: [Text]) {
   io.write_stdout(reports.retry_summary(released))
 }
 
-fn forget(dir: Folder, ids: [Text]) {
+fn forget(dir: Folder, ids: [Text], is_recovering: Bool) {
   claim if succeeds { folder.save_record returned _ }
   claim folder.save_outbox never called
   claim before folder.save_record(_, saved) {
     last folder.load_record returned loaded and saved.forgets_just(ids, loaded)
+  }
+
+  // Outside a recovery, a mistyped id is refused.
+  claim before folder.save_record(_, _) {
+    last folder.load_record returned loaded
+      and (is_recovering or every id in ids { loaded.histories.has(id) })
   }
 
   // No terminal that's in service loses its history.
@@ -353,6 +370,7 @@ fn forget(dir: Folder, ids: [Text]) {
   var forgotten = 0
   for id in ids {
     if fleet.terminals.has(id) { fail NotRetired { id } }
+    if is_recovering { record.admit(id) }
     if not record.histories.has(id) { fail NeverOnRecord { id } }
     if record.forget(id) { forgotten += 1 }
   }
@@ -390,11 +408,11 @@ fn main() -> u8 {
   path: Path = if options.dir is some(named) { named.path() } else { "." }
   {
     match options.command {
-      :run(ack_files) => return run(folder.open_to_edit(path), ack_files)
+      :run(ack_files) => return run(folder.open_to_edit(path), ack_files, options.recovering)
       :status => status(folder.open_to_read(path))
-      :resend(ids) => resend(folder.open_to_edit(path), ids)
-      :retry(name, ids) => retry(folder.open_to_edit(path), name, ids)
-      :forget(ids) => forget(folder.open_to_edit(path), ids)
+      :resend(ids) => resend(folder.open_to_edit(path), ids, options.recovering)
+      :retry(name, ids) => retry(folder.open_to_edit(path), name, ids, options.recovering)
+      :forget(ids) => forget(folder.open_to_edit(path), ids, options.recovering)
       :show(id) => show(folder.open_to_read(path), id)
     }
   } catch failure {

@@ -227,9 +227,14 @@ fn World.write_settings(self) {
   )
 }
 
-fn World.run(edit self) {
+fn options(is_recovering: Bool) -> Str {
+  if is_recovering { "--recovering " } else { "" }
+}
+
+fn World.run(edit self, is_recovering: Bool = false) {
   @write_settings()
-  outcome = run_command("run -", input: @inbox.map(answer => answer.line()).join(""))
+  answers = @inbox.map(answer => answer.line()).join("")
+  outcome = run_command("{options(is_recovering)}run -", input: answers)
   expect outcome.exit_code == 0
   @update_strikes()
   @heard.extend(@inbox)
@@ -366,9 +371,10 @@ fn Device.reset(edit self, is_reported: Bool) {
   }
 }
 
-fn World.resend(edit self, id: Id) {
+fn World.resend(edit self, id: Id, is_recovering: Bool = false) {
   @write_settings()
-  expect run_command("resend {id.name}").exit_code == if @is_unknown(id) { 2 } else { 0 }
+  outcome = run_command("{options(is_recovering)}resend {id.name}")
+  expect outcome.exit_code == if @is_unknown(id) and not is_recovering { 2 } else { 0 }
   @ledgers[id].strikes.clear()
   @doubt(id)
 }
@@ -392,9 +398,9 @@ fn World.restore(edit self) {
     if @last_written(id) > version { @doubted[id] = @last_written(id) }
   }
 
-  for id in backup.resent_since { @resend(id) }
+  for id in backup.resent_since { @resend(id, is_recovering: true) }
   @inbox = replace(edit @heard, []) + @inbox
-  @run()
+  @run(is_recovering: true)
 }
 
 fn World.churn(edit self, id: Id, reactions: [Reaction]) {

@@ -91,13 +91,11 @@ pub spec fn Record.at_most_brings_back(self, fleet: Fleet, earlier: Record) -> B
   }
 }
 
-// These terminals were on record, and are forgotten but for their last versions. No other has
-// changed.
+// These terminals are forgotten but for their last versions. No other has changed.
 pub spec fn Record.forgets_just(self, ids: [Text], earlier: Record) -> Bool {
   every id: Text {
     if ids.has(id) {
-      earlier.histories.has(id)
-        and @history_of(id).is_forgotten
+      @history_of(id).is_forgotten
         and @history_of(id).last_version == earlier.history_of(id).last_version
     } else {
       identical(@histories.get(id), earlier.histories.get(id))
@@ -263,6 +261,14 @@ pub fn Record.acknowledge(edit self, fleet: Fleet, ack: Acknowledgment) {
 
   prove history.awaited.has(ack.version) or identical(history, (old self).history_of(id))
   history.acknowledge(ack.version, ack.answer)
+}
+
+// Puts a terminal on record if it isn't, as when it's newer than a backup that has been restored.
+pub fn Record.admit(edit self, id: Text) {
+  claim @histories.has(id)
+  claim every other: Text { identical(@history_of(other), (old self).history_of(other)) }
+
+  if not @histories.has(id) { @histories[id] = History.new() }
 }
 
 // Keeps the offer's version from being used again, even if its terminal has left the fleet.

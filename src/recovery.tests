@@ -3,26 +3,20 @@
 import json
 import server/scenarios { read_file, read_file_bytes, remove_file, run_command, write_file }
 import ./main
-import ./setups { Setup, answer }
+import ./setups { Setup, answer, with_change_sent }
 
 fn outbox_text() -> Text { read_file("outbox.jsonl") else panic("there's an outbox") }
 
 fn saved_bytes() -> List<u8> { read_file_bytes("record.bin") else panic("there's a record") }
 
 fn Setup.start_afresh(self, answers: Str) {
-  @write()
-  unanswered = outbox_text()
-    .lines()
-    .map(line => { "{line.cut_text(`,"kind":`).0},\"result\":\"wrong_base\"}\n" })
-
   remove_file("record.bin")
-  remove_file("outbox.jsonl")
-  _ = run_command("run -", input: "{answers}{unanswered.join("")}")
+  @command("--recovering run -", answers)
 }
 
 // Gives a command all these ids at once, if there are any.
 fn Setup.repeat(self, command: Str, ids: [Text]) {
-  if not ids.is_empty() { @command("{command} {ids.join(" ")}") }
+  if not ids.is_empty() { @command("--recovering {command} {ids.join(" ")}") }
 }
 
 // What staff know of the time since a backup. They don't know what's in it.
@@ -31,7 +25,7 @@ data Diary { resent: List<Text> = [], retried: List<Text> = [], forgotten: List<
 fn Setup.restore(self, backup: [u8], answers: Str, diary: Diary) {
   write_file("record.bin", backup)
   @repeat("resend", diary.resent)
-  @run(answers)
+  @command("--recovering run -", answers)
   @repeat("retry a", diary.retried)
   @repeat("forget", diary.forgotten)
 }
@@ -79,6 +73,45 @@ test "a backup can be restored though a terminal has come and gone since" with s
     expect setup.command("forget U") == "Forgot 0 terminals.\n"
     expect setup.run(answers + answer(1, "applied", "U")).starts_with("Up to date: 0 of 1")
   })
+}
+
+test "only a recovering run starts afresh beside an outbox, and not from a damaged record"
+    with scenarios {
+  with_change_sent((edit _) => {
+    write_file("record.bin", "nonsense")
+    expect run_command("--recovering run").stderr == "owed: record.bin is damaged\n"
+    remove_file("record.bin")
+    expect run_command(each("run", "--recovering resend T", "--recovering forget U")).exit_code == 2
+    expect read_file_bytes("record.bin") is none
+  })
+}
+
+test "a recovery forgets no terminal in settings.json, and ends with its commands" with scenarios {
+  with_change_sent((edit setup) => {
+    setup.start_afresh(answer(1, "applied"))
+    expect run_command("--recovering forget T").stderr
+      == "owed: settings.json still has terminal T\n"
+    expect run_command(each("resend U", "retry a U", "forget U")).exit_code == 2
+    expect run_command("run -", input: answer(1, "applied", "U")).stderr
+      == "owed: -:1: skipped: there's no such terminal\n"
+  })
+}
+
+test "whatever fails, starting afresh can be run again" with scenarios {
+  with_change_sent(
+    (edit setup) => {
+      write_file("answers", answer(1, "applied") + answer(1, "applied", "U"))
+      setup.ids = ["T"]
+      setup.write()
+      remove_file("record.bin")
+      _ = simulate(() => run_command("--recovering run answers"))
+      setup.command("--recovering run answers")
+      setup.ids = ["U"]
+      setup.run()
+      expect outbox_text().starts_with(`{"terminal":"U","version":3,"kind":"replace"`)
+    },
+    ids: ["T", "U"],
+  )
 }
 
 type Id = p | q | r

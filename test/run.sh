@@ -26,9 +26,8 @@ cp shop/settings.json afresh
   "$PROGRAM" run
   echo '{"terminal":"T1","version":1,"result":"applied"}' > acks.jsonl
   "$PROGRAM" run acks.jsonl
-  sed 's/,"kind":.*/,"result":"wrong_base"}/' outbox.jsonl >> unanswered.jsonl
-  rm -f record.bin outbox.jsonl
-  "$PROGRAM" run acks.jsonl unanswered.jsonl
+  rm -f record.bin
+  "$PROGRAM" --recovering run acks.jsonl
   [ "$(grep -c '"version":2,"kind":"replace"' outbox.jsonl)" = 3 ]
 )
 
