@@ -75,6 +75,15 @@ test "a backup can be restored though a terminal has come and gone since" with s
   })
 }
 
+test "starting afresh believes the outbox, however far its versions have leapt" with scenarios {
+  with_change_sent((edit setup) => {
+    for leap in 1..=each(1, 3) { setup.run(answer(leap * 1_000_000, "applied")) }
+    (version, _) = offers()["T"]
+    setup.start_afresh("")
+    expect offers()["T"].0 == version + 1
+  })
+}
+
 test "only a recovering run starts afresh beside an outbox, and not from a damaged record"
     with scenarios {
   with_change_sent((edit _) => {
