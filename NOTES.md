@@ -74,7 +74,7 @@ The owner accepts two limits on these, which README.md gives under "Two limits".
   understood (even if only its reason is malformed), names an unknown terminal, or has a version over a
   million beyond the terminal's last.
 - A run reads the outbox before it replaces it. A line there that can't be understood, or has such a
-  version, is skipped with a warning too.
+  version, is skipped with a warning too. With `--recovering`, its version may be a million million beyond.
 - Any mistake in settings.json stops the command, including a setting that isn't in `names` or is in two
   groups, a terminal id that's in two stores, and a `hold_after` such as `null` or `2.0`.
 - Settings are inherited one by one, even in a group, and a list or an object is replaced whole.

@@ -194,8 +194,8 @@ one. Its *last version* is the highest that the record has heard of. Most of the
   an unanswered one.
 - Letting go keeps a terminal's four newest unanswered messages, or all if it has fewer. It puts the
   terminal in doubt up to the newest of the others, and no further.
-- A version from the old outbox that's beyond the terminal's last, by at most a million, becomes its last
-  and puts it in doubt. One that isn't beyond it changes nothing.
+- A version from the old outbox that's beyond the terminal's last, by at most a million (or a million million
+  with `--recovering`), becomes its last and puts it in doubt. One that isn't beyond it changes nothing.
 - An answer is taken in exactly if its terminal is in settings.json or on record, even as forgotten, and its
   version is at most a million beyond the terminal's last. It changes no other terminal's history.
 - `applied`, for an unanswered message, confirms that message's settings, and no other answer confirms any.

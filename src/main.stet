@@ -206,7 +206,7 @@ fn run(dir: Folder, ack_files: [cli.FileOrDash], is_recovering: Bool) -> u8 {
   }
 
   spec answered = record
-  skipped += read_outbox(edit record, dir)
+  skipped += read_outbox(edit record, dir, is_recovering)
   record.clear_outdated_strikes(fleet)
   record.doubt_missing(fleet)
   outbox = record.prepare(fleet, Clock.now())
@@ -259,7 +259,7 @@ fn read_acknowledgments(
 
 // Returns how many lines it skipped. A record that was restored from a backup may lack the latest
 // messages, and until they're answered, only the outbox shows that their versions are in use.
-fn read_outbox(edit record: Record, dir: Folder) -> Int {
+fn read_outbox(edit record: Record, dir: Folder, is_recovering: Bool) -> Int {
   claim record.grew_from(old record)
   claim record.settles_nothing_of(old record)
   claim record.adds_no_strike_to(old record)
@@ -269,7 +269,7 @@ fn read_outbox(edit record: Record, dir: Folder) -> Int {
   folder.each_outbox_line(dir, (number, line) => {
     invariant record.grew_from(old record)
 
-    record.reserve(wire.parse_offer(line)) catch failure {
+    record.reserve(wire.parse_offer(line), is_recovering) catch failure {
       why: Text = match failure {
         json.Error(e) => e.public_message()
         Stray(stray) => stray.explanation

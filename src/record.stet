@@ -33,6 +33,9 @@ pub table Stray    | explanation: Str {
 // A version that we never sent is skipped over, so a garbled one could use up all the numbers.
 const max_version_leap = 1_000_000
 
+// A record that's being recovered may be many such leaps behind our own outbox.
+const max_recovered_leap = max_version_leap * max_version_leap
+
 pub fn Record.new() -> Record { Record {} }
 
 pub fn Record.history_of(self, id: Str) -> History { @histories.get(id) else History.new() }
@@ -272,13 +275,14 @@ pub fn Record.admit(edit self, id: Text) {
 }
 
 // Keeps the offer's version from being used again, even if its terminal has left the fleet.
-pub fn Record.reserve(edit self, offer: Offer) {
+pub fn Record.reserve(edit self, offer: Offer, is_recovering: Bool = false) {
   claim every id: Text {
     id == offer.terminal or identical(@histories.get(id), (old @histories).get(id))
   }
 
   claim succeeds
-    == (offer.version <= (old self).history_of(offer.terminal).last_version + 1_000_000)
+    == (offer.version - (old self).history_of(offer.terminal).last_version
+      <= if is_recovering { 1_000_000_000_000 } else { 1_000_000 })
 
   claim if succeeds {
     rules.reserves(
@@ -289,7 +293,8 @@ pub fn Record.reserve(edit self, offer: Offer) {
   }
 
   edit history = @histories.get_or_insert(offer.terminal, History.new())
-  if offer.version - history.last_version > max_version_leap { fail Stray.absurd_version }
+  max_leap = if is_recovering { max_recovered_leap } else { max_version_leap }
+  if offer.version - history.last_version > max_leap { fail Stray.absurd_version }
   history.reserve(offer.version)
 }
 

@@ -84,6 +84,18 @@ test "starting afresh believes the outbox, however far its versions have leapt" 
   })
 }
 
+test "a garbled outbox can't use up a terminal's numbers in a recovery" with scenarios {
+  with_change_sent((edit _) => {
+    write_file(
+      "outbox.jsonl",
+      outbox_text().replace(`"version":2`, "\"version\":{Int.max_value()}"),
+    )
+    expect run_command("--recovering run").stderr
+      == "owed: outbox.jsonl:1: skipped: the version is far beyond any that was sent\n"
+    expect offers()["T"].0 == 2
+  })
+}
+
 test "only a recovering run starts afresh beside an outbox, and not from a damaged record"
     with scenarios {
   with_change_sent((edit _) => {
