@@ -184,6 +184,60 @@ test "a hold follows a late confirmation" with scenarios {
   })
 }
 
+test "after resend, a hold leaves out what the old hardware confirmed" with scenarios {
+  with_change_sent((edit setup) => {
+    setup.hold_after = 1
+    setup.command("resend T")
+    is_confirmed_late = each(false, true)
+    setup.set("a", 2)
+    setup.run(if is_confirmed_late { answer(2, "applied") } else { "" })
+    setup.run(rejection(3, "a"))
+    expect offered() == `4,"kind":"replace","settings":{"b":1,"x":1,"y":1}`
+
+    shown = setup.command("show T")
+    expect shown.contains("Confirmed  {if is_confirmed_late { 2 } else { 1 }} (in doubt)\n")
+    expect shown.contains("a        2        {if is_confirmed_late { 1 } else { 0 }}\n")
+  })
+}
+
+test "after resend, a value that was confirmed can be held, unlike after other doubts"
+    with scenarios {
+  with_change_sent((edit setup) => {
+    setup.run(answer(2, "applied"))
+    is_resent = each(true, false)
+    if is_resent { setup.command("resend T") } else { Setup { ..setup, ids: [] }.run() }
+    setup.run()
+    setup.run(rejection(3, "x"))
+    setup.run(rejection(4, "x"))
+    group = if is_resent { "" } else { `,"x":1,"y":1` }
+    expect offered() == "5,\"kind\":\"replace\",\"settings\":\{\"a\":1,\"b\":1{group}}"
+  })
+}
+
+test "holds go by what's confirmed again once a message since the resend is" with scenarios {
+  with_change_sent((edit setup) => {
+    setup.hold_after = 1
+    setup.command("resend T")
+    setup.run()
+    setup.set("a b", 2)
+    setup.run(answer(3, "applied"))
+    setup.run(rejection(4, "a"))
+    expect offered() == `5,"kind":"update","base":3,"set":{"b":2},"remove":[]`
+  })
+}
+
+test "a rejection of a message from before a resend is a refusal, but no strike" with scenarios {
+  with_change_sent((edit setup) => {
+    setup.hold_after = 1
+    setup.command("resend T")
+    if each(false, true) { setup.run() }
+    setup.run(rejection(2, "a", "no French"))
+    expect offered() == `3,"kind":"replace","settings":{"a":1,"b":1,"x":1,"y":1}`
+    expect saved_strikes() == ""
+    expect setup.command("status").ends_with("a                 1      1          no French\n")
+  })
+}
+
 test "holds go by the current hold_after" with scenarios {
   with_change_sent((edit setup) => {
     setup.reject_twice("a")
