@@ -375,7 +375,9 @@ fn World.resend(edit self, id: Id, is_recovering: Bool = false) {
   @write_settings()
   outcome = run_command("{options(is_recovering)}resend {id.name}")
   expect outcome.exit_code == if @is_unknown(id) and not is_recovering { 2 } else { 0 }
-  @ledgers[id].strikes.clear()
+
+  // It may be other hardware now, so nothing that was sent so far bears on its holds.
+  @ledgers[id] = Ledger { is_forgotten: @ledgers[id].is_forgotten }
   @doubt(id)
 }
 
@@ -559,6 +561,25 @@ test "new hardware with a forgotten id gets what's desired, whatever the old one
     :reissue(:near),
   ]
   play_story(opening + steps, runs_often)
+}
+
+test "a swapped terminal's holds owe nothing to what the old one was sent" (
+  objection: Name?,
+  rejected: Name,
+  value: Small?,
+  steps: Steps,
+  runs_often: Bool,
+) with scenarios {
+  opening: List<Step> = [
+    :hold_after(1),
+    :set(:chain, :a, 1),
+    :run,
+    :connect(:near, objection),
+    :reset(:near),
+    :answer_all,
+    :keep_rejecting(:near, rejected, value),
+  ]
+  play_story(opening + steps + [Step.run], runs_often)
 }
 
 test "a backup in which an id is forgotten can be restored once it's in use again" with scenarios {
