@@ -5,7 +5,8 @@ None.
 
 ## Rules that must always hold
 1. A terminal's desired settings are its own, then its store's, then its chain's, except that each held
-   bundle is, whole, as the terminal last confirmed it.
+   bundle is, whole, as the terminal last confirmed it. From a `resend` until it confirms a message sent after
+   that, a held bundle is left out.
 2. Applying a replacement, or an update to its stated starting version, gives exactly the desired settings.
 3. A terminal gets a small update only when we know what it holds, and otherwise a complete
    replacement. It gets nothing only when we know that it holds what's desired.
@@ -26,6 +27,7 @@ None.
 16. A command never saves one folder's record or outbox in another.
 17. After README.md's recovery steps, no version in the kept outbox or the answers is used again, even for
     a terminal that was out of settings.json.
+18. After `resend`, no hold uses a rejection of, or confirmed values from, a message sent before it.
 
 The owner accepts two limits on these, which README.md gives under "Two limits".
 
@@ -35,8 +37,8 @@ The owner accepts two limits on these, which README.md gives under "Two limits".
 - A terminal is in doubt after `wrong_base`, `resend`, an answer or a line of the outbox with a version
   beyond its last, or both `applied` and a refusal for one version, in either order. That ends when it
   confirms a message that's newer than that.
-- A run puts in doubt every terminal that's on record and out of settings.json, as `resend` does. Moving
-  between stores doesn't count.
+- A run puts in doubt every terminal that's on record and out of settings.json. Moving between stores
+  doesn't count.
 - `resend` takes any id that's in settings.json or on record, and counts those in settings.json. Each
   other id gets one line after that, in the order first given. An id in neither place is refused, and
   nothing changes. For `resend` and `retry`, a forgotten terminal isn't on record.
@@ -59,8 +61,8 @@ The owner accepts two limits on these, which README.md gives under "Two limits".
   Until its bundle is held, the rejected setting is in it again, and blocks the terminal's others.
 - A bundle is known by its members, so renaming a group or reordering it clears no strikes.
 - A strike against a bundle's new values counts, even in the run that clears those against its old ones.
-- A terminal that has confirmed nothing counts as having every setting absent. So a bundle that
-  settings.json leaves wholly absent is never held for it.
+- A terminal that has confirmed nothing, or nothing that was sent since its latest `resend`, counts as having
+  every setting absent. So a bundle that settings.json leaves wholly absent is never held for it.
 - `retry` clears the strikes against any bundle that had the setting in it when they were given, even on a
   terminal that's out of settings.json. It leaves all others to the next run.
 - A setting that's out of `names` can be held, if a terminal keeps rejecting its removal. `retry` refuses that

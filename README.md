@@ -23,7 +23,7 @@ and any other gets a complete replacement. Delivering the messages is another pr
 | `run [ACKS...]` | Reads acknowledgments from these files (`-` is standard input), and writes outbox.jsonl |
 | `status` | Lists the terminals that lag, longest wait first, the settings that they've rejected, and what's held back |
 | `show TERMINAL` | Compares a terminal's desired and confirmed settings, and lists its messages since and its holds |
-| `resend TERMINAL...` | Has the next run send a replacement, and clears the terminal's strikes. Use it when a terminal is reset or swapped, even if it's out of settings.json |
+| `resend TERMINAL...` | Has the next run send a replacement, and starts the terminal's strikes and holds afresh. Use it when a terminal is reset or swapped, even if it's out of settings.json |
 | `retry SETTING [TERMINAL...]` | Clears the strikes against a setting's bundle on these terminals, or on all, so that the next run tries it again |
 | `forget TERMINAL...` | Clears terminals that have been taken out of settings.json from record.bin |
 
@@ -75,6 +75,13 @@ terminals have holds, and `status` and `show` list each with the reason given fo
 - the terminal has confirmed what settings.json asks for the whole bundle; or
 - the terminal or `hold_after` is out of settings.json.
 
+After `resend`, the terminal may be other hardware. So a rejection of an earlier message gives no strike, though it
+counts as a refusal. And until the terminal confirms a later message, strikes and holds treat it as having confirmed
+nothing: a held bundle is left out, and even values that it confirmed before can be held. `status` and `show` still
+give the confirmed version and values. No other kind of doubt does this, and nor does a `resend` by an earlier release.
+
+**A hold after a needless `resend` can remove a working setting,** since the replacement leaves the held bundle out.
+
 **Rejections that lead to no hold, such as those that name nothing, are still retried and recorded without
 limit.**
 
@@ -107,7 +114,7 @@ know what a backup has. It lets a mistyped id through too, so use it for nothing
 
 1. Put back record.bin alone.
 2. `resend` each terminal that, since the backup, has had a `resend` or been out of settings.json. That includes
-   those that were forgotten, whether or not the id has gone to new hardware.
+   those that were forgotten, whether or not the id has gone to new hardware. Mind the warning above about holds.
 3. Run, with every answer since the backup. Terminals that were sent anything in between get a replacement.
 4. Repeat any `retry` since the backup, as strikes go back to the backup's. A bundle that was held since then may
    have to be rejected again.

@@ -54,11 +54,19 @@ pub type History {
   pub readonly strikes: Map<Bundle, Strikes> = Map(),
   // This lasts until the terminal is sent another message.
   pub readonly is_forgotten: Bool = false,
+  // The last version at the latest `resend`. Messages up to it may have gone to other hardware, so
+  // they have no bearing on strikes or holds.
+  pub readonly resent_version: Version = 0,
 }
-  claim @doubted_version <= @last_version
+  claim @resent_version <= @doubted_version <= @last_version
   claim version_of(@confirmed) <= @last_version
   claim every version, message in @awaited {
     message.version == version and version_of(@confirmed) < version <= @last_version
+  }
+  claim if @resent_version > 0 {
+    every _, struck in @strikes {
+      every version, _ in struck.reasons { version > @resent_version }
+    }
   }
   // Nothing is left of a forgotten terminal but its last version.
   claim if @is_forgotten {
@@ -73,6 +81,7 @@ pub type History {
   claim every method { @last_version >= old @last_version }
   claim every method except [forget] { @confirmed_version() >= (old self).confirmed_version() }
   claim every method except [forget, prepare] { @is_forgotten == old @is_forgotten }
+  claim every method except [forget, resend] { @resent_version == old @resent_version }
 
 pub History is Bytes
 
@@ -89,10 +98,13 @@ pub fn History.confirmed_version(self) -> Version { version_of(@confirmed) }
 fn version_of(confirmed: Confirmed?) -> Version { confirmed?.version else 0 }
 
 // These are empty if the terminal has confirmed nothing.
-pub fn History.confirmed_settings(self) -> read Settings { settings_of(@confirmed) }
+pub fn History.confirmed_settings(self) -> read Settings { settings_after(0, @confirmed) }
 
-fn settings_of(confirmed: Confirmed?) -> read Settings {
-  if confirmed is some(last) { last.settings } else { no_settings }
+// The confirmed settings that strikes and holds go by, which are none from before a `resend`.
+fn History.fallback(self) -> read Settings { settings_after(@resent_version, @confirmed) }
+
+fn settings_after(version: Version, confirmed: Confirmed?) -> read Settings {
+  if confirmed is some(last) and last.version > version { last.settings } else { no_settings }
 }
 
 // Whether the record allows for the terminal really being at this version.
@@ -134,11 +146,11 @@ pub fn History.holds(self, desired: Settings, groups: Groups, hold_after: HoldAf
 
   enough = hold_after else return Map()
   @strikes.filter((bundle, strikes) => {
-    strikes.reasons.size >= enough and strikes.stand(bundle, @confirmed_settings(), desired, groups)
+    strikes.reasons.size >= enough and strikes.stand(bundle, @fallback(), desired, groups)
   })
 }
 
-// What's desired, but with each held bundle as the terminal last confirmed it.
+// What's desired, but with each held bundle as the fallback has it.
 fn History.target(self, desired: Settings, groups: Groups, hold_after: HoldAfter?) -> Settings {
   claim rules.goal_for(self, desired, groups, hold_after).is_met_by(result)
 
@@ -147,13 +159,13 @@ fn History.target(self, desired: Settings, groups: Groups, hold_after: HoldAfter
   for bundle, _ in held {
     invariant every name: Text {
       if any done: Bundle { held.has(done) and not _rest.has(done) and done.has(name) } {
-        target.get(name) == @confirmed_settings().get(name)
+        target.get(name) == @fallback().get(name)
       } else {
         target.get(name) == desired.get(name)
       }
     }
 
-    bundles.copy_values(bundle, @confirmed_settings(), edit target)
+    bundles.copy_values(bundle, @fallback(), edit target)
   }
 
   target
@@ -233,17 +245,31 @@ pub fn History.let_go(edit self) {
   }
 }
 
-// Stops relying on anything sent so far, as when the terminal has been reset or swapped.
+// Stops relying on anything sent so far, as when the terminal is away for repair.
 pub fn History.doubt(edit self) {
   claim identical(self, History { ..old self, doubted_version: @last_version })
 
   @doubted_version = @last_version
 }
 
+// The terminal has been reset or swapped, so its holds start afresh too.
+pub fn History.resend(edit self) {
+  claim rules.starts_over(old self, self)
+
+  @strikes.clear()
+  @doubt()
+  @resent_version = @last_version
+}
+
 // Keeps only the last version. If new hardware with this id were numbered from 1 again, the old
 // terminal's answers would confirm its messages.
 pub fn History.forget(edit self) {
-  self = History { last_version: @last_version, doubted_version: @last_version, is_forgotten: true }
+  self = History {
+    last_version: @last_version,
+    doubted_version: @last_version,
+    is_forgotten: true,
+    resent_version: 0,
+  }
 }
 
 // Notes that this version is in use. If it's news, a message was sent that isn't on record, as when
@@ -295,7 +321,7 @@ fn History.note_refusal(edit self, version: Version, rejection: Rejection?) {
 }
 
 // Gives the strikes for a rejection that's about to be acknowledged. One that won't count as a new
-// refusal gives none.
+// refusal gives none, and nor does one from before a `resend`.
 pub fn History.strike(
   edit self,
   version: Version,
@@ -307,6 +333,7 @@ pub fn History.strike(
   claim rules.only_changes_strikes(old self, self)
   claim rules.strikes_only_what_was_rejected(old self, self, version, :rejected(rejection))
 
+  if version <= @resent_version { return }
   message = @awaited.get(version) else return
   var named_groups = Set<Text>()
   for name in rejection.names {
@@ -328,7 +355,7 @@ pub fn History.strike(
 }
 
 fn History.may_have(self, name: Text) -> Bool {
-  @confirmed_settings().has(name) or @awaited.any((_, message) => message.settings.has(name))
+  @fallback().has(name) or @awaited.any((_, message) => message.settings.has(name))
 }
 
 // Strikes against other values don't add up with this one.
@@ -367,7 +394,7 @@ pub fn Strikes.latest_reason(self) -> Str {
 }
 
 pub fn History.clear_outdated_strikes(edit self, desired: Settings, groups: Groups) {
-  confirmed = settings_of(@confirmed)
+  confirmed = settings_after(@resent_version, @confirmed)
   @strikes.retain((bundle, strikes) => strikes.stand(bundle, confirmed, desired, groups))
 }
 

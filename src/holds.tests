@@ -9,6 +9,9 @@ import ./setups { Setup, answer, rejection, with_change_sent }
 // Saved before there were strikes, as `with_change_sent` leaves it once T has rejected `a` twice.
 const strikeless_record: [u8] = embed "../test/strikeless_record.bin"
 
+// Saved before holds took account of `resend`, as `with_change_sent` leaves it after `resend T`.
+const unswapped_record: [u8] = embed "../test/unswapped_record.bin"
+
 // Describes the strikes in record.bin by their bundles and versions, as in "a:2,3 xy:3".
 fn saved_strikes(id: Str = "T") -> Text {
   saved = read_file_bytes("record.bin") else panic("there's a record")
@@ -411,5 +414,14 @@ test "an older record opens with no strikes, and its refusals give none" with sc
     write_file("record.bin", strikeless_record)
     setup.run(rejection(2, "a") + rejection(3, "a") + rejection(4, "a"))
     expect saved_strikes() == "a:4"
+  })
+}
+
+test "an older record opens as if it had had no resend, though its doubt stays" with scenarios {
+  with_change_sent((edit setup) => {
+    write_file("record.bin", unswapped_record)
+    setup.hold_after = 1
+    setup.run(rejection(2, "a"))
+    expect offered() == `3,"kind":"replace","settings":{"a":0,"b":1,"x":1,"y":1}`
   })
 }

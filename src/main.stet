@@ -288,8 +288,8 @@ fn warn_of_skipped_line(file: Str, number: Int, why: Str) {
 }
 
 fn resend(dir: Folder, ids: [Text], is_recovering: Bool) {
-  // It saves a record that doubts all that these terminals were sent, and has none of their
-  // strikes.
+  // It saves a record that doubts all that these terminals were sent, and keeps all of that out of
+  // their holds.
   claim if succeeds { folder.save_record returned _ }
   claim before folder.save_record(_, saved) {
     last folder.load_record returned loaded and saved.grew_from(loaded)
@@ -298,6 +298,7 @@ fn resend(dir: Folder, ids: [Text], is_recovering: Bool) {
   claim before folder.save_record(_, saved) {
     every id in ids {
       saved.history_of(id).doubted_version == saved.history_of(id).last_version
+        and saved.history_of(id).resent_version == saved.history_of(id).last_version
         and saved.history_of(id).strikes.is_empty()
     }
   }
@@ -307,8 +308,7 @@ fn resend(dir: Folder, ids: [Text], is_recovering: Bool) {
   for id in ids {
     if not (is_recovering or record.knows(fleet, id)) { fail NoSuchTerminal { id } }
     if is_recovering { record.admit(id) }
-    record.doubt(id)
-    record.clear_strikes(id)
+    record.resend(id)
   }
 
   folder.save_record(dir, record)

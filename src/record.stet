@@ -299,13 +299,13 @@ pub fn Record.reserve(edit self, offer: Offer, is_recovering: Bool = false) {
 }
 
 // A terminal with no history is owed a replacement already.
-pub fn Record.doubt(edit self, id: Text) {
-  claim rules.doubts_all((old self).history_of(id), @history_of(id))
+pub fn Record.resend(edit self, id: Text) {
+  claim rules.starts_over((old self).history_of(id), @history_of(id))
   claim every other: Text {
     other == id or identical(@histories.get(other), (old @histories).get(other))
   }
 
-  if edit @histories.get(id) is some(history) { history.doubt() }
+  if edit @histories.get(id) is some(history) { history.resend() }
 }
 
 // A terminal that's out of the fleet may be reset before it's back, as it often is by a repair.
@@ -328,10 +328,6 @@ pub fn Record.clear_outdated_strikes(edit self, fleet: Fleet) {
       history.clear_strikes()
     }
   }
-}
-
-pub fn Record.clear_strikes(edit self, id: Text) {
-  if edit @histories.get(id) is some(history) { history.clear_strikes() }
 }
 
 // Clears a terminal's strikes against a setting's bundle, and returns whether that ended a hold.

@@ -13,6 +13,7 @@ pub spec data Goal {
   hold_after: HoldAfter?,
   strikes: Map<Bundle, Strikes>,
   confirmed: Confirmed?,
+  resent_version: Int,
 }
 
 pub spec fn goal_for(
@@ -21,10 +22,25 @@ pub spec fn goal_for(
   groups: Groups,
   hold_after: HoldAfter?,
 ) -> Goal {
-  Goal { desired, groups, hold_after, strikes: history.strikes, confirmed: history.confirmed }
+  Goal {
+    desired,
+    groups,
+    hold_after,
+    strikes: history.strikes,
+    confirmed: history.confirmed,
+    resent_version: history.resent_version,
+  }
 }
 
-spec fn Goal.confirmed_settings(self) -> Settings { @confirmed?.settings else Settings() }
+// From a `resend` until it confirms a message sent after that, a terminal has confirmed nothing as
+// far as holds go.
+spec fn Goal.confirmed_settings(self) -> Settings {
+  if @confirmed is some(last) and last.version > @resent_version {
+    last.settings
+  } else {
+    Settings()
+  }
+}
 
 // A bundle is held while enough messages have a strike against just what settings.json asks for it,
 // unless the terminal has confirmed that.
@@ -127,6 +143,7 @@ pub spec fn only_records(was: History, now: History, owed: Message?) -> Bool {
   identical(now.confirmed, was.confirmed)
     and identical(now.strikes, was.strikes)
     and now.doubted_version == was.doubted_version
+    and now.resent_version == was.resent_version
     and every version: Int {
       if owed?.version == version {
         identical(now.awaited.get(version), owed)
@@ -155,6 +172,7 @@ pub spec fn forgets_only_oldest_with_doubt(was: History, now: History) -> Bool {
     and identical(now.confirmed, was.confirmed)
     and identical(now.refusals, was.refusals)
     and identical(now.strikes, was.strikes)
+    and now.resent_version == was.resent_version
     and now.doubted_version >= was.doubted_version
     and (now.doubted_version == was.doubted_version or is_forgotten(was, now, now.doubted_version))
     and every version: Int {
@@ -281,6 +299,7 @@ pub spec fn strikes_only_what_was_rejected(
 pub spec fn only_changes_strikes(was: History, now: History) -> Bool {
   now.last_version == was.last_version
     and now.doubted_version == was.doubted_version
+    and now.resent_version == was.resent_version
     and identical(now.confirmed, was.confirmed)
     and identical(now.awaited, was.awaited)
     and identical(now.refusals, was.refusals)
@@ -292,14 +311,15 @@ pub spec fn adds_no_strike(was: History, now: History) -> Bool {
   every bundle, strikes in now.strikes { identical(was.strikes.get(bundle), some(strikes)) }
 }
 
-// All that was sent so far is in doubt, and nothing else has changed.
-pub spec fn doubts_all(was: History, now: History) -> Bool {
+// All that was sent so far is in doubt and has no bearing on holds, and nothing else has changed.
+pub spec fn starts_over(was: History, now: History) -> Bool {
   now.doubted_version == was.last_version
+    and now.resent_version == was.last_version
+    and now.strikes.is_empty()
     and now.last_version == was.last_version
     and identical(now.confirmed, was.confirmed)
     and identical(now.awaited, was.awaited)
     and identical(now.refusals, was.refusals)
-    and identical(now.strikes, was.strikes)
     and identical(now.let_go_since, was.let_go_since)
 }
 
@@ -308,6 +328,7 @@ pub spec fn reserves(was: History, now: History, version: Int) -> Bool {
   if version <= was.last_version { return identical(now, was) }
   now.last_version == version
     and now.doubted_version == version
+    and now.resent_version == was.resent_version
     and identical(now.confirmed, was.confirmed)
     and identical(now.awaited, was.awaited)
     and identical(now.refusals, was.refusals)
@@ -319,6 +340,7 @@ pub spec fn reserves(was: History, now: History, version: Int) -> Bool {
 pub spec fn grew_from(was: History, now: History) -> Bool {
   now.last_version >= was.last_version
     and now.doubted_version >= was.doubted_version
+    and now.resent_version >= was.resent_version
     and confirms_no_less(was, now)
     and every version, message in now.awaited {
       version > was.last_version or identical(was.awaited.get(version), some(message))
