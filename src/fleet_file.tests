@@ -89,3 +89,14 @@ test "hold_after is a whole number of at least 1, or is left out" {
     each("0", "-1", "1.5", "2.0", `"2"`, "true", "null", "[2]")
   ) fails json.Error { path: "hold_after", .. }
 }
+
+// What settings.json is refused with, or "" if it isn't.
+fn complaint(source: Str) -> Text {
+  _ = parse(source) catch e { return e.public_message() }
+  ""
+}
+
+test "a null hold_after is told what it must be" {
+  expect complaint(`{"hold_after":null,"names":[],"chains":{}}`)
+    == `"hold_after": must be a whole number, 1 or more`
+}
