@@ -100,3 +100,13 @@ test "a null hold_after is told what it must be" {
   expect complaint(`{"hold_after":null,"names":[],"chains":{}}`)
     == `"hold_after": must be a whole number, 1 or more`
 }
+
+test "null for any optional member is accepted, or refused as true is" {
+  terminal = `{"T":{"settings":@4}}`
+  var source: Text = `{"names":[],"hold_after":@0,"groups":@1,"chains":{"C":{"settings":@2,`
+    + "\"stores\":\{\"S\":\{\"settings\":@3,\"terminals\":{terminal}}}}}}"
+  source = source.replace("@{each(0..=4)}", "null").replace("@0", "1")
+  for place in 1..=4 { source = source.replace("@{place}", `{}`) }
+  expect complaint(source) == "" or complaint(source) == complaint(source.replace("null", "true"))
+  expect complaint(source.replace("null", "true")).contains(": must be a")
+}
