@@ -51,13 +51,14 @@ fn read_groups(node: Node, names: Set<Text>) -> Groups {
 
 fn read_hold_after(document: Node) -> HoldAfter? {
   node = try document.get("hold_after")
-  node.int(min: 1)
+  node.opt_int(min: 1) else fail node.error("must be a whole number, 1 or more")
 }
 
 // Reads the settings of a chain, a store or a terminal.
 fn read_layer(owner: Node, names: Set<Text>) -> Layer {
   var layer = Layer()
   settings = owner.get("settings") else return layer
+  if not settings.has_value() { fail settings.error("must be an object") }
   for setting in settings.entries() {
     node = setting.value
     if not names.has(setting.name) { fail node.error("this setting isn't listed in names") }
