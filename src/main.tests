@@ -765,6 +765,69 @@ test "three terminals have a bundle held back, and are tried again" with scenari
   })
 }
 
+fn write_chains(old_terminals: Str, more_chains: Str = "") {
+  write_file(
+    "settings.json",
+    """
+      \{"hold_after": 1, "names": ["languages", "receipt"], "chains": \{
+        "old": \{"settings": \{"languages": ["en"], "receipt": "Old Chain"},
+          "stores": \{"harbor": \{"terminals": \{{old_terminals}}}}}{more_chains}}}
+      """,
+  )
+}
+
+// T1's id moves to another chain, T2 is swapped after rejecting French, T3 has a needless `resend`,
+// and T4 rejects French and stays.
+test "three of four terminals are resent, and their holds start afresh" with scenarios {
+  with_example(() => {
+    write_chains(`"T1": {}, "T2": {}, "T3": {}, "T4": {}`)
+    expect_run("", "0 of 4", "0 updates, 4 replacements")
+    french = `{"settings": {"languages": ["fr"]}}`
+    others = "\"T2\": {french}, \"T3\": \{}, \"T4\": {french}"
+    write_chains("\"T1\": \{}, {others}")
+    first = ack("T1", 1) + ack("T2", 1) + ack("T3", 1) + ack("T4", 1)
+    expect_run(first, "2 of 4", "2 updates, 0 replacements")
+
+    new_chain = `, "new": {"settings": {"languages": ["en"], "receipt": "New Chain"},`
+      + `"stores": {"market": {"terminals": {"T1": {}}}}}`
+    write_chains(others, new_chain)
+    expect run_command("resend T1 T2 T3")
+      == CommandResult { stdout: "The next run sends 3 replacements.\n" }
+    second = objection("T2", 2, ["languages"], "no French")
+      + objection("T4", 2, ["languages"], "no French")
+    expect_run(second, "0 of 4", "0 updates, 3 replacements.\nHeld back on 1 terminal")
+
+    third = objection("T1", 2, ["receipt"], "too long")
+      + ack("T2", 3)
+      + objection("T3", 2, ["receipt"], "too long")
+    expect_run(third, "1 of 4", "0 updates, 2 replacements.\nHeld back on 3 terminals")
+    expect not outbox_text().contains("receipt")
+
+    fourth = ack("T1", 3) + ack("T3", 3)
+    expect_run(fourth, "1 of 4", "0 updates, 0 replacements.\nHeld back on 3 terminals")
+    expect run_command("show T1") == CommandResult {
+      stdout: """
+        Terminal   T1
+        Store      new/market
+        Confirmed  3
+        State      held back
+
+        SETTING    DESIRED      CONFIRMED
+        languages  ["en"]       (same)
+        receipt    "New Chain"  -
+
+        TERMINAL  HELD BACK  REASON
+        T1        receipt    too long
+
+        """,
+    }
+
+    edit_settings(`"hold_after": 1`, `"hold_after": null`)
+    expect run_command("run -")
+      == refusal(`settings.json: "hold_after": must be a whole number, 1 or more`)
+  })
+}
+
 // Leaves answers in two files, which confirm T1 and call for a new replacement to T2 and a new
 // update to T3. Those two are waiting already, so `status` doesn't depend on when the next run
 // happens.

@@ -1,6 +1,6 @@
 #!/usr/bin/env python3
 # Takes a fleet of 100,000 terminals through a first run, a chain-wide change, a rejection and a hold.
-# Then it forgets them all, and gives their ids to new ones.
+# Then it forgets them all, and gives their ids to new ones, swaps half of those, and loses the record.
 import json
 import os
 import subprocess
@@ -91,3 +91,23 @@ assert b"receipt" not in record and b"too high" not in record
 write_settings([200], hold_after=1)
 assert owed("run", "acks.jsonl").endswith(f"0 updates, {COUNT:,} replacements.\n")
 assert all(message["version"] == versions[message["terminal"]] + 1 for message in outbox())
+
+answer_all(result="applied")
+owed("run", "acks.jsonl")
+swapped = ids[::2]
+owed("resend", *swapped)
+owed("run")
+answer_all(result="rejected", settings=["tip.presets"])
+assert owed("run", "acks.jsonl").endswith(f"Held back on {len(swapped):,} terminals.\n")
+assert not any("tip.enabled" in message["settings"] for message in outbox())
+
+# The record is lost while they're all out of settings.json.
+with open("settings.json", "w") as file:
+    json.dump({"names": [], "chains": {}}, file)
+os.remove("record.bin")
+owed("--recovering", "run", "acks.jsonl")
+write_settings([200])
+assert owed("run").endswith(f"0 updates, {COUNT:,} replacements.\n")
+swapped = set(swapped)
+for message in outbox():
+    assert message["version"] == versions[message["terminal"]] + (4 if message["terminal"] in swapped else 2)
