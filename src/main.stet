@@ -296,6 +296,14 @@ fn resend(dir: Folder, ids: [Text], is_recovering: Bool) {
   }
 
   claim before folder.save_record(_, saved) {
+    last folder.load_fleet returned read_fleet
+      and last folder.load_record returned loaded
+      and saved.at_most_brings_back(read_fleet, loaded)
+      and saved.settles_nothing_of(loaded)
+      and saved.adds_no_strike_to(loaded)
+  }
+
+  claim before folder.save_record(_, saved) {
     every id in ids {
       saved.history_of(id).doubted_version == saved.history_of(id).last_version
         and saved.history_of(id).resent_version == saved.history_of(id).last_version
