@@ -27,8 +27,10 @@ and any other gets a complete replacement. Delivering the messages is another pr
 | `retry SETTING [TERMINAL...]` | Clears the strikes against a setting's bundle on these terminals, or on all, so that the next run tries it again |
 | `forget TERMINAL...` | Clears terminals that have been taken out of settings.json from record.bin |
 
-They work in the current folder, or the one after `--dir`. The exit code is 0 for success, 1 if a run
-finished but skipped some lines, and 2 for an error. It's safe to run again after any of them.
+They work in the current folder, or the one after `--dir`. If that's replaced or relinked meanwhile, a command saves
+in the folder that it read or stops with an error, and leaves the other alone. `--recovering` is only for the steps
+under "If record.bin is damaged or lost". The exit code is 0 for success, 1 if a run finished but skipped some lines,
+and 2 for an error. It's safe to run again after any of them.
 
 ## The files
 
@@ -162,7 +164,8 @@ one. Its *last version* is the highest that the record has heard of. Most of the
 
 - The desired settings are exactly what settings.json asks, except that each held bundle is, whole, as the
   terminal last confirmed it. A bundle is held exactly when the values that settings.json asks for it have
-  strikes from at least `hold_after` different messages, and aren't what the terminal last confirmed.
+  strikes from at least `hold_after` different messages, and aren't what the terminal last confirmed. In
+  both, confirming a message from before its latest `resend` counts as confirming nothing.
 - An update starts from the confirmed version, and applying it to the confirmed settings gives exactly
   the desired ones. A replacement has the desired settings.
 - An update with one setting of a group has every other that the terminal has or should have. It has no
@@ -177,12 +180,15 @@ one. Its *last version* is the highest that the record has heard of. Most of the
 
 - Unless the command is `forget`, no terminal is dropped from the record that it loaded, and no confirmed or
   last version goes down. Each new message is numbered above its terminal's last version in that record.
-- After `forget`, each terminal that it was given is forgotten, and has the same last version. Each was on
-  record, and none is in the settings that it read. Every other terminal's history is just as it was.
+- After `forget`, each terminal that it was given is forgotten, and has the same last version. None is in the
+  settings that it read, and without `--recovering` each was on record. Every other terminal's history is just as
+  it was.
 - No other command forgets a terminal, and none brings one back while it's out of the settings.
 - A forgotten terminal has no confirmed settings, messages, refusals or strikes.
 - An answer is taken in only if it was read, and never after the run has numbered a new message.
 - After `resend`, each terminal that it was given is in doubt up to its last version, and has no strikes.
+  That version is noted as its latest `resend`, which no command but `forget` lowers. No terminal has a strike from
+  a message up to its latest `resend`.
 - `retry` changes no terminal's history, except to clear strikes.
 - A terminal's confirmed version is the one that was loaded, or one that a line just read says it applied,
   or none if it's forgotten.
@@ -191,7 +197,7 @@ one. Its *last version* is the highest that the record has heard of. Most of the
 - Each strike was in the record that was loaded, against the same values, or else a line just read has that
   terminal rejecting an unanswered message with those very values, and naming a setting of the bundle.
 - The saved bytes read back as the same record. A command starts from an empty one only if it found neither a
-  record nor an outbox.
+  record nor an outbox, or it's a run with `--recovering` that found no record.
 
 **Proved of each step in memory:**
 
@@ -204,7 +210,8 @@ one. Its *last version* is the highest that the record has heard of. Most of the
 - A version from the old outbox that's beyond the terminal's last, by at most a million (or a million million
   with `--recovering`), becomes its last and puts it in doubt. One that isn't beyond it changes nothing.
 - An answer is taken in exactly if its terminal is in settings.json or on record, even as forgotten, and its
-  version is at most a million beyond the terminal's last. It changes no other terminal's history.
+  version is at most a million beyond the terminal's last. It changes no other terminal's history. (A run with
+  `--recovering` first puts the terminal on record.)
 - `applied`, for an unanswered message, confirms that message's settings, and no other answer confirms any.
   A refusal ends the wait for its message, so that it isn't offered again.
 - An answer about an earlier version than the confirmed one changes nothing. Any other puts the terminal
@@ -220,9 +227,11 @@ These are only tested:
 - Reading settings.json, including which store and chain a terminal inherits from.
 - The JSON of messages and answers, that every message gets its line in outbox.jsonl, and that every line of
   the answers and of the old outbox is handed to the record.
-- The files' names, the lock, and that outbox.jsonl is replaced whole.
+- That the recovery steps work and use no version again, and that only `--recovering` lets an unknown
+  terminal's answer in.
+- The files' names, the lock, that a command keeps to one folder, and that outbox.jsonl is replaced whole.
 - That an unanswered message keeps its version from run to run, and that terminals do catch up.
-- That a rejection gives every strike that it should, and which strikes a run and `retry` clear.
+- That only `resend` starts a terminal's holds afresh, that a rejection gives every strike that it should, and which strikes a run and `retry` clear.
 - That each command accepts all that it should, that `resend` and `retry` refuse a forgotten id, and that a
   forgotten terminal takes at most 100 bytes besides its id.
 - What the commands print, including `run`'s count of terminals that are up to date, the counts of rejections
@@ -232,7 +241,8 @@ One test plays the whole command against simulated terminals, on a network that 
 reorders. They repeat their answers, go unheard through several changes, leave settings.json and return,
 have settings held and retried, are reset with and without a `resend`, and are forgotten and replaced, and
 record.bin is restored from backups. Other tests overlap two commands, or stop one with a kill, a power cut
-or a disk error, and check both the record and the outbox.
+or a disk error, and check both the record and the outbox. One replaces the folder before each file operation of
+each command, and one follows the recovery steps after drawn stories of terminals that come and go.
 
 **Checked at run time:** record.bin's checksum, and that its versions fit together, each time that it's
 read. A record from before there were checksums gets one when it's next saved. Records from earlier

@@ -66,6 +66,12 @@ spec fn forgets_as_asked(was: Record, now: Record) -> Bool {
   }
 }
 
+// An outbox with no record stops every command but a run that's told to recover.
+claim before folder.load_record(_, may_start_afresh) {
+  not may_start_afresh
+    or any cli.read<Options> returned options { options.recovering and options.command is :run(_) }
+}
+
 // Whatever code lies between loading and saving, it takes an answer to confirm a message, and an
 // answer or a doubt to forget one.
 claim before folder.save_record(_, saved) {
