@@ -2,8 +2,8 @@
 import file_details
 import sim
 import server/scenarios { read_file_bytes, run_command, start_command, write_file }
+import ./helpers { Setup, answer }
 import ./main
-import ./setups { Setup, answer }
 
 const file_names: List<Text> = ["settings.json", "record.bin", "outbox.jsonl"]
 

@@ -1,32 +1,20 @@
 // Tests `forget`, by running the real main on a simulated machine.
 import server/scenarios {
-  CommandResult, check_all_or_nothing, check_concurrent, read_file, read_file_bytes, run_command,
-  write_file,
+  CommandResult, check_all_or_nothing, check_concurrent, run_command, write_file,
+}
+import ./helpers {
+  Setup, answer, error_result, expect_run, outbox_text, rejection, replacement, saved_bytes,
+  saved_record, with_change_sent,
 }
 import ./main
-import ./record { Record }
-import ./record_file
-import ./setups { Setup, answer, rejection, with_change_sent }
 
 // Saved before there was `forget`, as `with_two_retired` leaves it.
 const unforgetting_record: [u8] = embed "../test/unforgetting_record.bin"
 
-fn saved_bytes() -> List<u8> { read_file_bytes("record.bin") else panic("there's a record") }
-
-fn saved_record() -> Record {
-  record_file.decode(saved_bytes()) else panic("it isn't damaged")
-}
-
-fn outbox_text() -> Text { read_file("outbox.jsonl") else panic("there's an outbox") }
-
-fn refusal(message: Str) -> CommandResult {
-  CommandResult { exit_code: 2, stderr: "owed: {message}\n" }
-}
-
-fn Setup.expect_refusal(self, arguments: Str, message: Str) {
+fn Setup.expect_error(self, arguments: Str, message: Str) {
   @write()
   saved = saved_bytes()
-  expect run_command(arguments) == refusal(message)
+  expect run_command(arguments) == error_result(message)
   expect saved_bytes() == saved
 }
 
@@ -56,14 +44,14 @@ test "forget counts each terminal once, whether or not a run has missed it" with
 
 test "forget refuses an id that's in settings.json or was never on record" with scenarios {
   with_two_retired((edit setup) => {
-    setup.expect_refusal("forget U T", "settings.json still has terminal T")
-    setup.expect_refusal("forget U W", "record.bin has no terminal W")
+    setup.expect_error("forget U T", "settings.json still has terminal T")
+    setup.expect_error("forget U W", "record.bin has no terminal W")
     expect run_command("forget").exit_code == 2
 
     setup.command("forget V")
     setup.ids = ["T", "V", "W"]
     id = each("V", "W")
-    setup.expect_refusal("forget U {id}", "settings.json still has terminal {id}")
+    setup.expect_error("forget U {id}", "settings.json still has terminal {id}")
   })
 }
 
@@ -120,8 +108,7 @@ test "a forgotten id that's put back is a new terminal, and can be forgotten aga
       + answer(4, each("applied", "rejected", "wrong_base"), "U")
     for _ in 0..2 {
       setup.run(old_answers)
-      expect outbox_text().trim()
-        == `{"terminal":"U","version":5,"kind":"replace","settings":{"a":1,"b":1,"x":1,"y":1}}`
+      expect outbox_text() == replacement(5, `{"a":1,"b":1,"x":1,"y":1}`, "U")
       expect setup.command("status") == """
         Up to date: 0 of 1 terminal.
 
@@ -154,11 +141,11 @@ test "resend and retry refuse a forgotten id, except while it's in settings.json
   with_two_retired((edit setup) => {
     setup.command("forget U")
     command = each("resend T V U", "retry a T V U")
-    setup.expect_refusal(command, "settings.json has no terminal U")
+    setup.expect_error(command, "settings.json has no terminal U")
     setup.ids = ["T", "U"]
     setup.command(command)
     setup.ids = ["T"]
-    setup.expect_refusal(command, "settings.json has no terminal U")
+    setup.expect_error(command, "settings.json has no terminal U")
 
     // It takes a run to put it on record again.
     setup.ids = ["T", "U"]
@@ -228,20 +215,17 @@ test "three of four terminals are retired, and are forgotten in two goes" with s
     answers = answer(1, "applied", "T1")
       + answer(1, "applied", "T2")
       + rejection(1, "footer", "too long", "T3")
-    expect run_command("run -", input: answers) == CommandResult {
-      stdout: "Up to date: 2 of 4 terminals.\nOutbox: 0 updates, 2 replacements.\n"
-        + "Held back on 1 terminal.\n",
-    }
+    expect_run(answers, "2 of 4", "0 updates, 2 replacements", held_back: "1 terminal")
 
     write_harbor(`"T1": {}`)
-    expect run_command("forget T2 T1") == refusal("settings.json still has terminal T1")
-    expect run_command("forget T4 T9") == refusal("record.bin has no terminal T9")
+    expect run_command("forget T2 T1") == error_result("settings.json still has terminal T1")
+    expect run_command("forget T4 T9") == error_result("record.bin has no terminal T9")
     expect run_command("forget T2 T3 T2") == CommandResult { stdout: "Forgot 2 terminals.\n" }
     expect run_command("run -", input: answers) == CommandResult {
       stdout: "Up to date: 1 of 1 terminal.\nOutbox: 0 updates, 0 replacements.\n",
     }
 
-    expect run_command("resend T2") == refusal("settings.json has no terminal T2")
+    expect run_command("resend T2") == error_result("settings.json has no terminal T2")
     expect run_command("forget T3 T4") == CommandResult { stdout: "Forgot 1 terminal.\n" }
   })
 }

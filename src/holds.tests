@@ -1,10 +1,11 @@
 // Tests strikes and holds, by running the real main on a simulated machine.
 import server/scenarios {
-  CommandResult, check_all_or_nothing, check_concurrent, read_file, read_file_bytes, run_command,
-  write_file,
+  check_all_or_nothing, check_concurrent, read_file_bytes, run_command, write_file,
 }
-import ./record_file
-import ./setups { Setup, answer, rejection, with_change_sent }
+import ./helpers {
+  Setup, answer, error_result, outbox_text, rejection, replacement, saved_record, update,
+  with_change_sent,
+}
 
 // Saved before there were strikes, as `with_change_sent` leaves it once T has rejected `a` twice.
 const strikeless_record: [u8] = embed "../test/strikeless_record.bin"
@@ -14,9 +15,7 @@ const unswapped_record: [u8] = embed "../test/unswapped_record.bin"
 
 // Describes the strikes in record.bin by their bundles and versions, as in "a:2,3 xy:3".
 fn saved_strikes(id: Str = "T") -> Text {
-  saved = read_file_bytes("record.bin") else panic("there's a record")
-  record = record_file.decode(saved) else panic("it isn't damaged")
-  described = record.history_of(id).strikes.map((bundle, strikes) => {
+  described = saved_record().history_of(id).strikes.map((bundle, strikes) => {
     "{bundle.join("")}:{strikes.reasons.keys().sorted().map(version => "{version}").join(",")}"
   })
 
@@ -130,12 +129,6 @@ test "resend clears a terminal's strikes, and no other doubt does" with scenario
   )
 }
 
-// The outbox's one message from its version on, or "" if there's none.
-fn offered() -> Text {
-  outbox = read_file("outbox.jsonl") else panic("there's an outbox")
-  outbox.trim_prefix(`{"terminal":"T","version":`).trim_suffix("}\n")
-}
-
 // T rejects these settings in versions 2 and 3. Returns what the second run prints.
 fn Setup.reject_twice(self, names: Str) -> ignorable Text {
   @run(rejection(2, names))
@@ -148,7 +141,7 @@ test "a group is held whole from its Nth strike, and the rest goes through" with
       == "Up to date: 0 of 1 terminal.\nOutbox: 1 update, 0 replacements.\n"
     expect setup.run(rejection(3, "y")).ends_with("0 replacements.\nHeld back on 1 terminal.\n")
     setup.run()
-    expect offered() == `4,"kind":"update","base":1,"set":{"a":1,"b":1},"remove":[]`
+    expect outbox_text() == update(4, base: 1, set: `{"a":1,"b":1}`)
     expect setup.run(answer(4, "applied"))
       == "Up to date: 0 of 1 terminal.\nOutbox: 0 updates, 0 replacements.\nHeld back on 1 terminal.\n"
     expect setup.command("show T").contains("Confirmed  4\nState      held back\n")
@@ -159,7 +152,7 @@ test "a replacement has what was confirmed of a held bundle" with scenarios {
   with_change_sent((edit setup) => {
     setup.reject_twice("x")
     setup.run(answer(4, "wrong_base"))
-    expect offered() == `5,"kind":"replace","settings":{"a":1,"b":1,"x":0,"y":0}`
+    expect outbox_text() == replacement(5, `{"a":1,"b":1,"x":0,"y":0}`)
   })
 }
 
@@ -169,9 +162,9 @@ test "a first replacement leaves out what's held, even if that's everything" wit
     setup.hold_after = 1
     setup.run()
     setup.run(rejection(1, "x"))
-    expect offered() == `2,"kind":"replace","settings":{"a":1,"b":1}`
+    expect outbox_text() == replacement(2, `{"a":1,"b":1}`)
     setup.run(rejection(2, "a b"))
-    expect offered() == `3,"kind":"replace","settings":{}`
+    expect outbox_text() == replacement(3, `{}`)
   }, ids: [])
 }
 
@@ -181,9 +174,9 @@ test "a hold follows a late confirmation" with scenarios {
     setup.set("a", 2)
     setup.run()
     setup.run(rejection(3, "a"))
-    expect offered() == `4,"kind":"replace","settings":{"a":0,"b":1,"x":1,"y":1}`
+    expect outbox_text() == replacement(4, `{"a":0,"b":1,"x":1,"y":1}`)
     setup.run(answer(2, "applied"))
-    expect offered() == `5,"kind":"replace","settings":{"a":1,"b":1,"x":1,"y":1}`
+    expect outbox_text() == replacement(5, `{"a":1,"b":1,"x":1,"y":1}`)
   })
 }
 
@@ -195,7 +188,7 @@ test "after resend, a hold leaves out what the old hardware confirmed" with scen
     setup.set("a", 2)
     setup.run(if is_confirmed_late { answer(2, "applied") } else { "" })
     setup.run(rejection(3, "a"))
-    expect offered() == `4,"kind":"replace","settings":{"b":1,"x":1,"y":1}`
+    expect outbox_text() == replacement(4, `{"b":1,"x":1,"y":1}`)
 
     shown = setup.command("show T")
     expect shown.contains("Confirmed  {if is_confirmed_late { 2 } else { 1 }} (in doubt)\n")
@@ -213,7 +206,7 @@ test "after resend, a value that was confirmed can be held, unlike after other d
     setup.run(rejection(3, "x"))
     setup.run(rejection(4, "x"))
     group = if is_resent { "" } else { `,"x":1,"y":1` }
-    expect offered() == "5,\"kind\":\"replace\",\"settings\":\{\"a\":1,\"b\":1{group}}"
+    expect outbox_text() == replacement(5, "\{\"a\":1,\"b\":1{group}}")
   })
 }
 
@@ -225,7 +218,7 @@ test "holds go by what's confirmed again once a message since the resend is" wit
     setup.set("a b", 2)
     setup.run(answer(3, "applied"))
     setup.run(rejection(4, "a"))
-    expect offered() == `5,"kind":"update","base":3,"set":{"b":2},"remove":[]`
+    expect outbox_text() == update(5, base: 3, set: `{"b":2}`)
   })
 }
 
@@ -235,7 +228,7 @@ test "a rejection of a message from before a resend is a refusal, but no strike"
     setup.command("resend T")
     if each(false, true) { setup.run() }
     setup.run(rejection(2, "a", "no French"))
-    expect offered() == `3,"kind":"replace","settings":{"a":1,"b":1,"x":1,"y":1}`
+    expect outbox_text() == replacement(3, `{"a":1,"b":1,"x":1,"y":1}`)
     expect saved_strikes() == ""
     expect setup.command("status").ends_with("a                 1      1          no French\n")
   })
@@ -246,17 +239,17 @@ test "holds go by the current hold_after" with scenarios {
     setup.reject_twice("a")
     setup.hold_after = 3
     expect not setup.run(answer(4, "applied")).contains("Held")
-    expect offered() == `5,"kind":"update","base":4,"set":{"a":1},"remove":[]`
+    expect outbox_text() == update(5, base: 4, set: `{"a":1}`)
     setup.hold_after = each(1, 2)
     expect setup.run().contains("Held")
-    expect offered() == `6,"kind":"replace","settings":{"a":0,"b":1,"x":1,"y":1}`
+    expect outbox_text() == replacement(6, `{"a":0,"b":1,"x":1,"y":1}`)
   })
 }
 
 test "a terminal whose whole change is held still lags, and keeps its refusals" with scenarios {
   with_change_sent((edit setup) => {
     expect setup.reject_twice("a b x").starts_with("Up to date: 0 of 1")
-    expect offered() == ""
+    expect outbox_text() == ""
     expect setup.command("status").starts_with("""
       Up to date: 0 of 1 terminal.
 
@@ -348,9 +341,9 @@ test "retry ends one bundle's hold without a doubt, and leaves the outbox to a r
     setup.reject_twice("a x")
     setup.run(answer(4, "applied"))
     expect setup.command(each("retry y", "retry x T T")) == "Released 1 hold.\n"
-    expect offered() == ""
+    expect outbox_text() == ""
     setup.run(rejection(2, "a x") + rejection(3, "a x"))
-    expect offered() == `5,"kind":"update","base":4,"set":{"x":1,"y":1},"remove":[]`
+    expect outbox_text() == update(5, base: 4, set: `{"x":1,"y":1}`)
     expect saved_strikes() == "a:2,3"
   })
 }
@@ -383,10 +376,8 @@ test "retry refuses an unknown setting or terminal, and changes nothing" with sc
   with_change_sent((edit setup) => {
     setup.reject_twice("x")
     saved = read_file_bytes("record.bin")
-    expect run_command("retry g")
-      == CommandResult { exit_code: 2, stderr: "owed: settings.json has no setting g\n" }
-    expect run_command("retry x T T9")
-      == CommandResult { exit_code: 2, stderr: "owed: settings.json has no terminal T9\n" }
+    expect run_command("retry g") == error_result("settings.json has no setting g")
+    expect run_command("retry x T T9") == error_result("settings.json has no terminal T9")
     expect read_file_bytes("record.bin") == saved
   })
 }
@@ -422,6 +413,6 @@ test "an older record opens as if it had had no resend, though its doubt stays" 
     write_file("record.bin", unswapped_record)
     setup.hold_after = 1
     setup.run(rejection(2, "a"))
-    expect offered() == `3,"kind":"replace","settings":{"a":0,"b":1,"x":1,"y":1}`
+    expect outbox_text() == replacement(3, `{"a":0,"b":1,"x":1,"y":1}`)
   })
 }

@@ -1,7 +1,10 @@
 // These tests run the real main on a simulated machine.
 import server/scenarios {
-  read_file_bytes, CommandResult, check_all_or_nothing, check_concurrent, read_file, move_clock,
+  CommandResult, check_all_or_nothing, check_concurrent, move_clock, read_file, read_file_bytes,
   remove_file, run_command, write_file,
+}
+import ./helpers {
+  Offered, answer, error_result, expect_run, offers, outbox_text, rejection, run_with, saved_bytes,
 }
 
 const example: [u8] = embed "../example/settings.json"
@@ -24,23 +27,11 @@ fn edit_settings(from: Str, to: Str) {
   write_file("settings.json", text.replace(from, to))
 }
 
-fn outbox_text() -> Text { read_file("outbox.jsonl") else panic("there's an outbox") }
-
-fn ack(terminal: Str, version: Int, outcome: Str = "applied", more: Str = "") -> Text {
-  "\{\"terminal\":\"{terminal}\",\"version\":{version},\"result\":\"{outcome}\"{more}}\n"
-}
-
-fn run_with(acks: Str) { expect run_command("run -", input: acks).exit_code == 0 }
-
 // Has every terminal confirm its first message.
 fn settle() {
   run_with("")
-  run_with(ack("T1", 1) + ack("T2", 1) + ack("T3", 1))
+  run_with(answer(1, "applied", "T1") + answer(1, "applied", "T2") + answer(1, "applied", "T3"))
   expect outbox_text() == ""
-}
-
-fn refusal(message: Str) -> CommandResult {
-  CommandResult { exit_code: 2, stderr: "owed: {message}\n" }
 }
 
 test "show prints what a terminal inherits" with scenarios {
@@ -61,17 +52,17 @@ test "show prints what a terminal inherits" with scenarios {
         """,
     }
 
-    expect run_command("show T9") == refusal("settings.json has no terminal T9")
+    expect run_command("show T9") == error_result("settings.json has no terminal T9")
   })
 }
 
 test "settings that are missing or wrong are reported" with scenarios {
   with_example(() => {
     expect run_command("--dir other show T1")
-      == refusal("other/settings.json: no such file or folder")
+      == error_result("other/settings.json: no such file or folder")
     write_file("settings.json", `{"names":[],"chains":{"C":{"settings":{"a":1},"stores":{}}}}`)
     expect run_command("show T1")
-      == refusal(`settings.json: "chains.C.settings.a": this setting isn't listed in names`)
+      == error_result(`settings.json: "chains.C.settings.a": this setting isn't listed in names`)
   })
 }
 
@@ -106,9 +97,9 @@ test "a terminal's answer counts while it's out of the fleet" with scenarios {
   with_example(() => {
     run_with("")
     edit_settings(`"T3": {}`, `"T4": {}`)
-    run_with(ack("T3", 1))
+    run_with(answer(1, "applied", "T3"))
     edit_settings(`"T4": {}`, `"T3": {}`)
-    run_with(ack("T1", 1) + ack("T2", 1))
+    run_with(answer(1, "applied", "T1") + answer(1, "applied", "T2"))
     expect run_command("show T3").stdout.contains("Confirmed  1 (in doubt)\n")
     [line] = outbox_text().lines() else panic("one message is owed")
     expect line.starts_with(`{"terminal":"T3","version":2,"kind":"replace"`)
@@ -122,10 +113,10 @@ test "a terminal that's back from repair gets a replacement" with scenarios {
     run_with("")
     edit_settings(`"T2":`, `"T1": {}, "T2":`)
     expect run_command("status").stdout.starts_with("Up to date: 2 of 3 terminals.")
-    run_with(ack("T1", 1))
+    run_with(answer(1, "applied", "T1"))
     [line] = outbox_text().lines() else panic("one message is owed")
     expect line.starts_with(`{"terminal":"T1","version":2,"kind":"replace"`)
-    run_with(ack("T1", 2))
+    run_with(answer(2, "applied", "T1"))
     expect outbox_text() == ""
   })
 }
@@ -143,10 +134,10 @@ test "a damaged or lost record stops the run" with scenarios {
   with_example(() => {
     expect run_command("run").exit_code == 0
     write_file("record.bin", "nonsense")
-    expect run_command("run") == refusal("record.bin is damaged")
+    expect run_command("run") == error_result("record.bin is damaged")
     remove_file("record.bin")
     expect run_command("run")
-      == refusal("record.bin is missing, but outbox.jsonl shows that there was one")
+      == error_result("record.bin is missing, but outbox.jsonl shows that there was one")
   })
 }
 
@@ -155,11 +146,11 @@ test "a record that's damaged into another valid one stops the run" with scenari
     settle()
 
     // If T3's history went under another id, its next message would be a second version 1.
-    var saved = read_file_bytes("record.bin") else panic("there's a record")
+    var saved = saved_bytes()
     at = saved.find_bytes("T3") else panic("it has T3's history")
     saved[at + 1] = '7'
     write_file("record.bin", saved)
-    expect run_command("run") == refusal("record.bin is damaged")
+    expect run_command("run") == error_result("record.bin is damaged")
     expect outbox_text() == ""
   })
 }
@@ -167,7 +158,7 @@ test "a record that's damaged into another valid one stops the run" with scenari
 test "a record that's restored from a backup uses no version in the outbox again" with scenarios {
   with_example(() => {
     settle()
-    backup = read_file_bytes("record.bin") else panic("there's a record")
+    backup = saved_bytes()
     edit_settings("Merci !", "Merci bien !")
     run_with("")
 
@@ -175,7 +166,7 @@ test "a record that's restored from a backup uses no version in the outbox again
     write_file("record.bin", backup)
     edit_settings("Merci bien !", "Au revoir !")
     run_with("")
-    run_with(ack("T3", 2))
+    run_with(answer(2, "applied", "T3"))
     expect run_command("status").stdout.starts_with("Up to date: 2 of 3 terminals.")
     expect outbox_text().starts_with(`{"terminal":"T3","version":3,"kind":"replace"`)
   })
@@ -184,7 +175,7 @@ test "a record that's restored from a backup uses no version in the outbox again
 test "a restored record learns of a terminal that has come and gone since" with scenarios {
   with_example(() => {
     settle()
-    backup = read_file_bytes("record.bin") else panic("there's a record")
+    backup = saved_bytes()
     edit_settings(`"T3": {}`, `"T4": {}`)
     run_with("")
     write_file("record.bin", backup)
@@ -218,7 +209,7 @@ test "a damaged outbox is reported, and written again" with scenarios {
 test "a record from before there were checksums is still read" with scenarios {
   with_example(() => {
     write_file("record.bin", unchecked_record)
-    run_with(ack("T2", 1) + ack("T3", 1))
+    run_with(answer(1, "applied", "T2") + answer(1, "applied", "T3"))
     expect outbox_text() == ""
   })
 }
@@ -255,8 +246,15 @@ test "a change that's undone before its answer is followed by a replacement" wit
 test "a bad line is reported and skipped, and the rest count" with scenarios {
   with_example(() => {
     run_with("")
-    torn = ack("T2", 1).first_bytes(43)
-    write_file("acks", ack("T9", 1) + "\n" + ack("T2", Int.max_value()) + ack("T1", 1) + torn)
+    torn = answer(1, "applied", "T2").first_bytes(43)
+    write_file(
+      "acks",
+      answer(1, "applied", "T9")
+        + "\n"
+        + answer(Int.max_value(), "applied", "T2")
+        + answer(1, "applied", "T1")
+        + torn,
+    )
     expect run_command("run acks") == CommandResult {
       exit_code: 1,
       stdout: "Up to date: 1 of 3 terminals.\nOutbox: 0 updates, 2 replacements.\n",
@@ -273,7 +271,10 @@ test "a bad line is reported and skipped, and the rest count" with scenarios {
 test "an answer may be a million versions beyond the last, and no more" with scenarios {
   with_example(() => {
     run_with("")
-    expect run_command("run -", input: ack("T1", 1_000_001) + ack("T2", 1_000_002))
+    expect run_command(
+      "run -",
+      input: answer(1_000_001, "applied", "T1") + answer(1_000_002, "applied", "T2"),
+    )
       == CommandResult {
         exit_code: 1,
         stdout: "Up to date: 0 of 3 terminals.\nOutbox: 0 updates, 3 replacements.\n",
@@ -284,14 +285,16 @@ test "an answer may be a million versions beyond the last, and no more" with sce
     expect outbox_text().contains(`"terminal":"T2","version":1,"kind":"replace"`)
 
     // The limit moves with the terminal's last version.
-    run_with(ack("T1", 2_000_002))
+    run_with(answer(2_000_002, "applied", "T1"))
     expect outbox_text().contains(`"terminal":"T1","version":2000003,"kind":"replace"`)
   })
 }
 
 test "starting afresh with all the old answers uses no version again" with scenarios {
   with_example(() => {
-    run_with(ack("T1", 7) + ack("T1", 40, "rejected") + ack("T1", 39))
+    run_with(
+      answer(7, "applied", "T1") + answer(40, "rejected", "T1") + answer(39, "applied", "T1")
+    )
     expect outbox_text().contains(`"terminal":"T1","version":41,"kind":"replace"`)
   })
 }
@@ -299,24 +302,24 @@ test "starting afresh with all the old answers uses no version again" with scena
 test "every file of acknowledgments counts, even after a bad line" with scenarios {
   with_example(() => {
     run_with("")
-    write_file("first", ack("T1", 1) + "nonsense\n")
-    write_file("second", ack("T2", 1))
-    expect run_command("run first second -", input: ack("T3", 1)).exit_code == 1
+    write_file("first", answer(1, "applied", "T1") + "nonsense\n")
+    write_file("second", answer(1, "applied", "T2"))
+    expect run_command("run first second -", input: answer(1, "applied", "T3")).exit_code == 1
     expect outbox_text() == ""
   })
 }
 
 test "a file of acknowledgments that can't be read stops the run" with scenarios {
   with_example(() => {
-    expect run_command("run missing") == refusal("missing: no such file or folder")
+    expect run_command("run missing") == error_result("missing: no such file or folder")
     expect read_file("outbox.jsonl") is none
   })
 }
 
 test "an answer from before a terminal's first message doesn't confirm it" with scenarios {
   with_example(() => {
-    run_with(ack("T1", 1))
-    run_with(ack("T1", 1))
+    run_with(answer(1, "applied", "T1"))
+    run_with(answer(1, "applied", "T1"))
     expect outbox_text().contains(`"terminal":"T1","version":2,"kind":"replace"`)
   })
 }
@@ -324,14 +327,14 @@ test "an answer from before a terminal's first message doesn't confirm it" with 
 // T1 rejects new presets twice, T3 has never answered, and T2 has a change that isn't sent yet.
 fn fall_behind() {
   run_with("")
-  run_with(ack("T1", 1) + ack("T2", 1))
+  run_with(answer(1, "applied", "T1") + answer(1, "applied", "T2"))
   move_clock(24h)
   edit_settings("[10, 15, 20]", "[150]")
   run_with("")
   move_clock(24h)
-  run_with(ack("T1", 2, "rejected", `,"settings":["tip.enabled","tip.presets"],"reason":"no"`))
-  run_with(ack("T1", 3, "rejected", `,"settings":["tip.presets"],"reason":"over\u001b 100%"`))
-  run_with(ack("T3", 2, "rejected"))
+  run_with(rejection(2, "tip.enabled tip.presets", "no", "T1"))
+  run_with(rejection(3, "tip.presets", "over\u{1b} 100%", "T1"))
+  run_with(answer(2, "rejected", "T3"))
   edit_settings(`"tip.enabled": false`, `"languages": null`)
 }
 
@@ -360,9 +363,9 @@ test "status lists the longest wait and the most rejected setting first" with sc
 test "one long rejection doesn't swamp status" with scenarios {
   with_example(() => {
     run_with("")
-    names = json.encode(List.filled_by(100, i => "n{i}"))
+    names = List.filled_by(100, i => "n{i}").join(" ")
     reason = "x".repeat(10_000)
-    run_with(ack("T1", 1, "rejected", ",\"settings\":{names},\"reason\":\"{reason}\""))
+    run_with(rejection(1, names, reason, "T1"))
     expect run_command("status").stdout.size < 50_000
     expect run_command("show T1").stdout.contains(reason)
   })
@@ -403,7 +406,12 @@ test "status gives each rejected setting a short line, whatever a terminal says"
 
       reason = json.quote(objection.reason.after(""))
       run_with(
-        ack("T1", index + 1, "rejected", ",\"settings\":{json.encode(names)},\"reason\":{reason}")
+        answer(
+          index + 1,
+          "rejected",
+          "T1",
+          ",\"settings\":{json.encode(names)},\"reason\":{reason}",
+        )
       )
     }
 
@@ -419,7 +427,7 @@ test "status counts no rejection for a wrong base" with scenarios {
     edit_settings("Merci !", "Merci bien !")
     run_with("")
     expect run_command("show T3").stdout.ends_with("  none yet (update)\n")
-    run_with(ack("T3", 2, "wrong_base"))
+    run_with(answer(2, "wrong_base", "T3"))
     expect run_command("status") == CommandResult {
       stdout: """
         Up to date: 2 of 3 terminals.
@@ -438,11 +446,11 @@ test "status counts a withdrawn setting's rejections until the terminal is up to
     settle()
     edit_settings("Merci !", "Merci bien !")
     run_with("")
-    run_with(ack("T3", 2, "rejected", `,"settings":["receipt.footer"]`))
+    run_with(rejection(2, "receipt.footer", id: "T3"))
     edit_settings("Merci bien !", "Merci !")
     run_with("")
     expect run_command("status").stdout.ends_with("receipt.footer    1      1          -\n")
-    run_with(ack("T3", 4))
+    run_with(answer(4, "applied", "T3"))
     expect run_command("status").stdout == "Up to date: 3 of 3 terminals.\n"
   })
 }
@@ -458,7 +466,7 @@ test "show compares what's desired with what's confirmed, and lists the messages
   with_example(() => {
     fall_behind()
     edit_settings(`"receipt.header": "The Beanery",`, "")
-    run_with(ack("T1", 4, "wrong_base"))
+    run_with(answer(4, "wrong_base", "T1"))
     expect run_command("show T1") == CommandResult {
       stdout: """
         Terminal   T1
@@ -487,13 +495,13 @@ test "show compares what's desired with what's confirmed, and lists the messages
 test "resend gets a replacement to a terminal, whatever it confirmed before" with scenarios {
   with_example(() => {
     settle()
-    expect run_command("resend T2 T9") == refusal("settings.json has no terminal T9")
+    expect run_command("resend T2 T9") == error_result("settings.json has no terminal T9")
     expect run_command("resend T1")
       == CommandResult { stdout: "The next run sends 1 replacement.\n" }
-    run_with(ack("T1", 1))
+    run_with(answer(1, "applied", "T1"))
     [line] = outbox_text().lines() else panic("one message is owed")
     expect line.starts_with(`{"terminal":"T1","version":2,"kind":"replace"`)
-    run_with(ack("T1", 2))
+    run_with(answer(2, "applied", "T1"))
     expect outbox_text() == ""
   })
 }
@@ -504,7 +512,7 @@ test "resend takes a terminal that's on record and out of settings.json" with sc
     edit_settings(`"T1": {},`, "")
     edit_settings(`"T3": {}`, `"T4": {}`)
     saved = read_file_bytes("record.bin")
-    expect run_command("resend T1 T2 T9") == refusal("settings.json has no terminal T9")
+    expect run_command("resend T1 T2 T9") == error_result("settings.json has no terminal T9")
     expect read_file_bytes("record.bin") == saved
     expect run_command("resend T3 T2 T1 T4 T3 T2") == CommandResult {
       stdout: """
@@ -539,17 +547,13 @@ fn change_footer(first: Int, last: Int) {
   }
 }
 
-fn record_size() -> Int {
-  (read_file_bytes("record.bin") else panic("there's a record")).size
-}
-
 test "the record stops growing for a terminal that never answers" with scenarios {
   with_example(() => {
     // The versions from 24 to 255 all take the same number of bytes.
     change_footer(1, 30)
-    size = record_size()
+    size = saved_bytes().size
     change_footer(31, 60)
-    expect record_size() == size
+    expect saved_bytes().size == size
   })
 }
 
@@ -557,8 +561,8 @@ test "an answer about a message that was let go is passed over in silence" with 
   with_example(() => {
     settle()
     change_footer(1, 6)
-    answer = ack("T3", each(2, 3), each("applied", "rejected", "wrong_base"))
-    expect run_command("run -", input: answer) == CommandResult {
+    late = answer(each(2, 3), each("applied", "rejected", "wrong_base"), "T3")
+    expect run_command("run -", input: late) == CommandResult {
       stdout: "Up to date: 2 of 3 terminals.\nOutbox: 0 updates, 1 replacement.\n",
     }
 
@@ -592,7 +596,7 @@ test "a wait counts from a message that was let go, until a newer one is confirm
 
       """
 
-    run_with(ack("T3", 5))
+    run_with(answer(5, "applied", "T3"))
     expect run_command("status").stdout.ends_with("""
       T1        beanery/harbor    1 (in doubt)  2027-03-01 10:30 UTC  0         version 2 is unanswered
       T3        beanery/montreal  5             2027-03-01 14:30 UTC  0         version 8 is unanswered
@@ -642,23 +646,16 @@ test "a run takes in its answers before it lets messages go" with scenarios {
   with_example(() => {
     write_file("record.bin", unlimited_record)
     write_footers([("T1", 14)])
-    run_with(ack("T1", 5))
+    run_with(answer(5, "applied", "T1"))
     expect run_command("show T1").stdout.contains("Confirmed  5 (in doubt)\n")
   })
 }
 
 fn rejections(id: Str, first: Int, last: Int) -> Text {
   var lines = ""
-  for version in first..=last {
-    lines += ack(id, version, "rejected", `,"settings":["footer"]`)
-  }
+  for version in first..=last { lines += rejection(version, "footer", id: id) }
 
   lines
-}
-
-fn expect_run(acks: Str, up_to_date: Str, outbox: Str) {
-  expect run_command("run -", input: acks)
-    == CommandResult { stdout: "Up to date: {up_to_date} terminals.\nOutbox: {outbox}.\n" }
 }
 
 // T1 and T3 go away and come back. T2 and T5 have a message let go, and T4 stops just short of
@@ -668,7 +665,11 @@ test "five terminals go away or stay silent, and catch up" with scenarios {
     write_footers([("T1", 0), ("T2", 0), ("T3", 0), ("T4", 0), ("T5", 0)])
     expect_run("", "0 of 5", "0 updates, 5 replacements")
     write_footers([("T2", 1), ("T4", 1), ("T5", 1)])
-    expect_run(ack("T1", 1) + ack("T3", 1) + ack("T5", 1), "0 of 3", "1 update, 2 replacements")
+    expect_run(
+      answer(1, "applied", "T1") + answer(1, "applied", "T3") + answer(1, "applied", "T5"),
+      "0 of 3",
+      "1 update, 2 replacements",
+    )
     expect run_command("resend T1 T1") == CommandResult {
       stdout: """
         The next run sends 0 replacements.
@@ -680,29 +681,31 @@ test "five terminals go away or stay silent, and catch up" with scenarios {
     write_footers([("T1", 0), ("T2", 2), ("T3", 0), ("T4", 2), ("T5", 2)])
     expect_run("", "0 of 5", "0 updates, 5 replacements")
     write_footers([("T1", 0), ("T2", 3), ("T3", 0), ("T4", 3), ("T5", 3)])
-    expect_run(ack("T1", 2) + ack("T3", 2), "2 of 5", "0 updates, 3 replacements")
+    expect_run(
+      answer(2, "applied", "T1") + answer(2, "applied", "T3"),
+      "2 of 5",
+      "0 updates, 3 replacements",
+    )
     write_footers([("T1", 0), ("T2", 4), ("T3", 0), ("T4", 3), ("T5", 4)])
     expect_run("", "2 of 5", "0 updates, 3 replacements")
     write_footers([("T1", 0), ("T2", 0), ("T3", 0), ("T4", 3), ("T5", 5)])
     expect_run(
-      ack("T2", 1) + rejections("T2", 2, 5) + ack("T4", 1) + rejections("T4", 2, 4),
+      answer(1, "applied", "T2")
+        + rejections("T2", 2, 5)
+        + answer(1, "applied", "T4")
+        + rejections("T4", 2, 4),
       "2 of 5",
       "1 update, 2 replacements",
     )
 
     write_footers([("T1", 0), ("T2", 0), ("T3", 0), ("T4", 3), ("T5", 0)])
     expect_run(
-      ack("T2", 6) + ack("T4", 5) + rejections("T5", 3, 6),
+      answer(6, "applied", "T2") + answer(5, "applied", "T4") + rejections("T5", 3, 6),
       "4 of 5",
       "0 updates, 1 replacement",
     )
     expect outbox_text().starts_with(`{"terminal":"T5","version":7,"kind":"replace"`)
   })
-}
-
-fn objection(id: Str, version: Int, names: List<Text>, reason: Str = "") -> Text {
-  why: Text = if reason.is_empty() { "" } else { ",\"reason\":\"{reason}\"" }
-  ack(id, version, "rejected", ",\"settings\":{json.encode(names)}{why}")
 }
 
 // T1 and T3 lack a language, T2 refuses the new tips, and T4 rejects without naming anything.
@@ -722,26 +725,26 @@ test "three terminals have a bundle held back, and are tried again" with scenari
     expect_run("", "0 of 4", "0 updates, 4 replacements")
     edit_settings(`"a", "languages": ["en"]`, `"b", "languages": ["en", "cy"]`)
     edit_settings(`false, "tip.presets": [10]`, `true, "tip.presets": [10, 15, 20, 25]`)
-    first = ack("T1", 1)
-      + ack("T2", 1)
-      + objection("T3", 1, ["languages", "footer"], "bad value")
-      + ack("T4", 1)
+    first = answer(1, "applied", "T1")
+      + answer(1, "applied", "T2")
+      + rejection(1, "languages footer", "bad value", "T3")
+      + answer(1, "applied", "T4")
     expect_run(first, "0 of 4", "3 updates, 1 replacement")
 
-    second = objection("T1", 2, ["languages"], "bad value").repeat(2)
-      + objection("T2", 2, ["tip.enabled", "tip.presets"])
-      + objection("T3", 2, ["languages", "footer"])
-      + ack("T4", 2, "rejected")
-    expect_run(second, "0 of 4", "3 updates, 1 replacement.\nHeld back on 1 terminal")
+    second = rejection(2, "languages", "bad value", "T1").repeat(2)
+      + rejection(2, "tip.enabled tip.presets", id: "T2")
+      + rejection(2, "languages footer", id: "T3")
+      + answer(2, "rejected", "T4")
+    expect_run(second, "0 of 4", "3 updates, 1 replacement", held_back: "1 terminal")
 
-    third = objection("T1", 3, ["languages"], "no such language")
-      + objection("T2", 3, ["tip.presets"], "three at most")
-      + ack("T3", 3)
-      + ack("T4", 3, "rejected")
-    expect_run(third, "0 of 4", "3 updates, 0 replacements.\nHeld back on 3 terminals")
+    third = rejection(3, "languages", "no such language", "T1")
+      + rejection(3, "tip.presets", "three at most", "T2")
+      + answer(3, "applied", "T3")
+      + answer(3, "rejected", "T4")
+    expect_run(third, "0 of 4", "3 updates, 0 replacements", held_back: "3 terminals")
 
-    fourth = ack("T1", 4) + ack("T2", 4) + ack("T4", 4)
-    expect_run(fourth, "1 of 4", "0 updates, 0 replacements.\nHeld back on 3 terminals")
+    fourth = answer(4, "applied", "T1") + answer(4, "applied", "T2") + answer(4, "applied", "T4")
+    expect_run(fourth, "1 of 4", "0 updates, 0 replacements", held_back: "3 terminals")
     expect run_command("status") == CommandResult {
       stdout: """
         Up to date: 1 of 4 terminals.
@@ -785,7 +788,10 @@ test "three of four terminals are resent, and their holds start afresh" with sce
     french = `{"settings": {"languages": ["fr"]}}`
     others = "\"T2\": {french}, \"T3\": \{}, \"T4\": {french}"
     write_chains("\"T1\": \{}, {others}")
-    first = ack("T1", 1) + ack("T2", 1) + ack("T3", 1) + ack("T4", 1)
+    first = answer(1, "applied", "T1")
+      + answer(1, "applied", "T2")
+      + answer(1, "applied", "T3")
+      + answer(1, "applied", "T4")
     expect_run(first, "2 of 4", "2 updates, 0 replacements")
 
     new_chain = `, "new": {"settings": {"languages": ["en"], "receipt": "New Chain"},`
@@ -793,18 +799,18 @@ test "three of four terminals are resent, and their holds start afresh" with sce
     write_chains(others, new_chain)
     expect run_command("resend T1 T2 T3")
       == CommandResult { stdout: "The next run sends 3 replacements.\n" }
-    second = objection("T2", 2, ["languages"], "no French")
-      + objection("T4", 2, ["languages"], "no French")
-    expect_run(second, "0 of 4", "0 updates, 3 replacements.\nHeld back on 1 terminal")
+    second =
+      rejection(2, "languages", "no French", "T2") + rejection(2, "languages", "no French", "T4")
+    expect_run(second, "0 of 4", "0 updates, 3 replacements", held_back: "1 terminal")
 
-    third = objection("T1", 2, ["receipt"], "too long")
-      + ack("T2", 3)
-      + objection("T3", 2, ["receipt"], "too long")
-    expect_run(third, "1 of 4", "0 updates, 2 replacements.\nHeld back on 3 terminals")
+    third = rejection(2, "receipt", "too long", "T1")
+      + answer(3, "applied", "T2")
+      + rejection(2, "receipt", "too long", "T3")
+    expect_run(third, "1 of 4", "0 updates, 2 replacements", held_back: "3 terminals")
     expect not outbox_text().contains("receipt")
 
-    fourth = ack("T1", 3) + ack("T3", 3)
-    expect_run(fourth, "1 of 4", "0 updates, 0 replacements.\nHeld back on 3 terminals")
+    fourth = answer(3, "applied", "T1") + answer(3, "applied", "T3")
+    expect_run(fourth, "1 of 4", "0 updates, 0 replacements", held_back: "3 terminals")
     expect run_command("show T1") == CommandResult {
       stdout: """
         Terminal   T1
@@ -824,7 +830,7 @@ test "three of four terminals are resent, and their holds start afresh" with sce
 
     edit_settings(`"hold_after": 1`, `"hold_after": null`)
     expect run_command("run -")
-      == refusal(`settings.json: "hold_after": must be a whole number, 1 or more`)
+      == error_result(`settings.json: "hold_after": must be a whole number, 1 or more`)
   })
 }
 
@@ -834,9 +840,9 @@ test "three of four terminals are resent, and their holds start afresh" with sce
 fn leave_work() {
   run_with("")
   edit_settings("Merci !", "Merci bien !")
-  run_with(ack("T3", 1))
-  write_file("first", ack("T1", 1) + ack("T3", 2, "rejected"))
-  write_file("second", ack("T2", 1, "rejected"))
+  run_with(answer(1, "applied", "T3"))
+  write_file("first", answer(1, "applied", "T1") + answer(2, "rejected", "T3"))
+  write_file("second", answer(1, "rejected", "T2"))
 }
 
 table Concurrent | arguments: Str {
@@ -880,44 +886,33 @@ test "whatever fails, the outbox is the old one or the new one" with scenarios {
   with_work_left(() => check_all_or_nothing("run first second", reads: ["outbox"]))
 }
 
-// The version of each terminal's message in the outbox, if there is one.
-fn offered_versions() -> Map<Text, Int> {
-  var versions = Map<Text, Int>()
-  for line in (read_file("outbox.jsonl") else "").lines() {
-    message = json.parse(line)
-    versions[message.at("terminal").text()] = message.at("version").int()
-  }
-
-  versions
-}
-
 test "a version that a stopped run left in the outbox isn't used again" with scenarios {
   with_example(() => {
     is_first_run = each(true, false)
     if not is_first_run { leave_work() }
     command = if is_first_run { "run" } else { "run first second" }
     _ = simulate(() => run_command(command))
-    left = offered_versions()
+    left: Map<Text, Offered> = if read_file("outbox.jsonl") is none { Map() } else { offers() }
 
     // The terminals may have those messages by now, and this outdates them all.
     edit_settings("The Beanery", "Beans & Co.")
     expect run_command(command).exit_code == 0
     expect outbox_text().lines().count(line => line.contains("Beans & Co.")) == 3
-    offered = offered_versions()
-    for id, version in left { expect offered[id] > version }
+    offered = offers()
+    for id, offer in left { expect offered[id].version > offer.version }
   })
 }
 
 test "a message that a stopped run left in the outbox can be confirmed" with scenarios {
   with_example(() => {
     leave_work()
-    answered = offered_versions()  // The two files have the terminals' answers to all of these.
+    answered = offers()  // The two files have the terminals' answers to all of these.
     _ = simulate(() => run_command("run first second"))
-    var left = offered_versions()
-    left.retain((id, version) => version != answered[id])
-    run_with(left.map((id, version) => ack(id, version)).join(""))
-    for id, version in left {
-      expect run_command("show {id}").stdout.contains("Confirmed  {version}\n")
+    var left = offers()
+    left.retain((id, offer) => offer.version != answered[id].version)
+    run_with(left.map((id, offer) => answer(offer.version, "applied", id)).join(""))
+    for id, offer in left {
+      expect run_command("show {id}").stdout.contains("Confirmed  {offer.version}\n")
     }
   })
 }

@@ -2,7 +2,8 @@
 // loses, repeats and reorders messages and answers. The terminals see only the JSON, and this file
 // works out what they should hold without the program's help.
 import json
-import server/scenarios { read_file, read_file_bytes, run_command, write_file }
+import server/scenarios { run_command, write_file }
+import ./helpers { outbox_text, saved_bytes }
 import ./main
 
 type Name = a | b | c
@@ -240,7 +241,7 @@ fn World.run(edit self, is_recovering: Bool = false) {
   @heard.extend(@inbox)
   @inbox.clear()
   @outbox.clear()
-  for line in (read_file("outbox.jsonl") else panic("there's an outbox")).lines() {
+  for line in outbox_text().lines() {
     message = json.parse(line)
     id = Id.from_name(message.at("terminal").text()) else panic("it's one of ours")
     key = (id, message.at("version").int())
@@ -452,7 +453,7 @@ fn World.play(edit self, step: Step) {
     :take_out(id) => @taken_out.add(id)
     :put_back(id) => @taken_out.swap_remove(id)
     :back_up => @backup = Backup {
-      record: read_file_bytes("record.bin") else panic("there's a record"),
+      record: saved_bytes(),
       last_versions: Map.of(Id.all, id => (id, @last_written(id))),
       ledgers: @ledgers,
     }

@@ -1,13 +1,9 @@
 // Follows README.md's steps for a damaged or lost record.bin, by running the real main on a
 // simulated machine.
 import json
-import server/scenarios { read_file, read_file_bytes, remove_file, run_command, write_file }
+import server/scenarios { read_file_bytes, remove_file, run_command, write_file }
+import ./helpers { Offered, Setup, answer, offers, outbox_text, saved_bytes, with_change_sent }
 import ./main
-import ./setups { Setup, answer, with_change_sent }
-
-fn outbox_text() -> Text { read_file("outbox.jsonl") else panic("there's an outbox") }
-
-fn saved_bytes() -> List<u8> { read_file_bytes("record.bin") else panic("there's a record") }
 
 fn Setup.start_afresh(self, answers: Str) {
   remove_file("record.bin")
@@ -78,9 +74,9 @@ test "a backup can be restored though a terminal has come and gone since" with s
 test "starting afresh believes the outbox, however far its versions have leapt" with scenarios {
   with_change_sent((edit setup) => {
     for leap in 1..=each(1, 3) { setup.run(answer(leap * 1_000_000, "applied")) }
-    (version, _) = offers()["T"]
+    version = offers()["T"].version
     setup.start_afresh("")
-    expect offers()["T"].0 == version + 1
+    expect offers()["T"].version == version + 1
   })
 }
 
@@ -92,7 +88,7 @@ test "a garbled outbox can't use up a terminal's numbers in a recovery" with sce
     )
     expect run_command("--recovering run").stderr
       == "owed: outbox.jsonl:1: skipped: the version is far beyond any that was sent\n"
-    expect offers()["T"].0 == 2
+    expect offers()["T"].version == 2
   })
 }
 
@@ -156,14 +152,6 @@ data Story {
   messages: Map<(Text, Int), Text> = Map(),
 }
 
-// The version and the line of each terminal's message in the outbox.
-fn offers() -> Map<Text, (Int, Text)> {
-  Map.of(outbox_text().lines(), line => {
-    message = json.parse(line)
-    (message.at("terminal").text(), (message.at("version").int(), line))
-  })
-}
-
 // Returns whether the command was accepted.
 fn Story.try_command(self, arguments: Str) -> Bool {
   @setup.write()
@@ -183,10 +171,10 @@ fn Story.play(edit self, step: Step) {
     :change => @setup.settings["a"] += 1
     :run => {
       @setup.run(@answers)
-      for id, (version, line) in offers() { @messages[(id, version)] = line }
+      for id, offer in offers() { @messages[(id, offer.version)] = offer.line }
     }
-    :confirm(id) => if offers().get(id.name) is some((version, _)) {
-      @answers += answer(version, "applied", id.name)
+    :confirm(id) => if offers().get(id.name) is some(offer) {
+      @answers += answer(offer.version, "applied", id.name)
     }
     :resend(id) => if @try_command("resend {id.name}") { @diary.resent.push(id.name) }
     :retry(id) => if @try_command("retry a {id.name}") { @diary.retried.push(id.name) }
@@ -210,7 +198,7 @@ fn Story.highest_versions(self) -> Map<Text, Int> {
 }
 
 fn Story.expect_no_reuse(self, highest: Map<Text, Int>) {
-  for id, (version, line) in offers() {
+  for id, Offered { version, line } in offers() {
     expect version > (highest.get(id) else 0) or @messages.get((id, version)) == line
   }
 }
@@ -253,6 +241,6 @@ test "recovery needs no knowledge of the backup, and uses no version again" (
     story.play(:change)
     story.setup.run()
     story.expect_no_reuse(highest)
-    for id in story.diary.resent { expect offers()[id].1.contains(`"kind":"replace"`) }
+    for id in story.diary.resent { expect offers()[id].line.contains(`"kind":"replace"`) }
   })
 }
