@@ -3,7 +3,7 @@ import server/scenarios {
   CommandResult, check_all_or_nothing, check_concurrent, run_command, write_file,
 }
 import ./helpers {
-  Setup, answer, error_result, expect_run, outbox_text, rejection, replacement, saved_bytes,
+  Setup, answer, error_result, expect_run, layer, outbox_text, rejection, replacement, saved_bytes,
   saved_record, with_change_sent,
 }
 import ./main
@@ -194,30 +194,25 @@ test "an older record opens with nothing forgotten" with scenarios {
   })
 }
 
-fn write_harbor(terminals: Str) {
-  write_file(
-    "settings.json",
-    """
-      \{"hold_after": 1, "names": ["footer", "languages"], "chains": \{"beanery": \{
-        "settings": \{"footer": "Thanks", "languages": ["en"]},
-        "stores": \{"harbor": \{"terminals": \{{terminals}}}}}}}
-      """,
-  )
-}
-
 test "three of four terminals are retired, and are forgotten in two goes" with scenarios {
   scenarios.run(main.main, autostart: false, () => {
-    write_harbor(`"T1": {}, "T2": {}, "T3": {}, "T4": {}`)
-    expect run_command("run") == CommandResult {
-      stdout: "Up to date: 0 of 4 terminals.\nOutbox: 0 updates, 4 replacements.\n",
+    var setup = Setup {
+      hold_after: 1,
+      names: ["footer", "languages"],
+      groups: Map(),
+      settings: layer(`{"footer": "Thanks", "languages": ["en"]}`),
+      ids: ["T1", "T2", "T3", "T4"],
     }
 
+    setup.write()
+    expect_run("", "0 of 4", "0 updates, 4 replacements")
     answers = answer(1, "applied", "T1")
       + answer(1, "applied", "T2")
       + rejection(1, "footer", "too long", "T3")
     expect_run(answers, "2 of 4", "0 updates, 2 replacements", held_back: "1 terminal")
 
-    write_harbor(`"T1": {}`)
+    setup.ids = ["T1"]
+    setup.write()
     expect run_command("forget T2 T1") == error_result("settings.json still has terminal T1")
     expect run_command("forget T4 T9") == error_result("record.bin has no terminal T9")
     expect run_command("forget T2 T3 T2") == CommandResult { stdout: "Forgot 2 terminals.\n" }

@@ -1,5 +1,5 @@
 // Helpers for the tests that run the real main on a simulated machine.
-import json
+import json { RawJson }
 import server/scenarios { CommandResult, read_file, read_file_bytes, run_command, write_file }
 import ./main
 import ./record { Record }
@@ -67,22 +67,46 @@ pub fn expect_run(answers: Str, up_to_date: Str, outbox: Str, held_back: Str? = 
   expect output_of("run -", answers) == summary
 }
 
-// What settings.json has. All its terminals are in one store, and have the same settings.
+// What a chain, a store or a terminal sets.
+pub type Layer = Map<Text, RawJson>
+
+pub fn layer(object: Str) -> Layer {
+  json.decode<Layer>(object) catch _ { panic("it's JSON") }
+}
+
+// What settings.json has. Each chain has one store.
 pub data Setup {
   hold_after: Int? = 2,
   names: List<Text> = ["a", "b", "x", "y"],
   groups: Map<Text, List<Text>> = Map.of_pairs([("g", ["y", "x"])]),
-  settings: Map<Text, Int> = Map.of_pairs([("a", 0), ("b", 0), ("x", 0), ("y", 0)]),
+  chain: Text = "C",
+  settings: Layer = layer(`{"a":0,"b":0,"x":0,"y":0}`),
+  store: Text = "S",
+  store_settings: Layer = Layer(),
   ids: List<Text> = ["T"],
+  own_settings: Map<Text, Layer> = Map(),  // These are by the terminal's id.
+  other_chains: List<Setup> = [],          // Only their fields from `chain` on are used.
 }
 
+// It leaves out each optional member that would be empty.
 pub fn Setup.write(self) {
-  terminals = @ids.map(id => "\"{id}\":\{}").join(",")
-  chain =
-    "\{\"settings\":{json.encode(@settings)},\"stores\":\{\"S\":\{\"terminals\":\{{terminals}}}}}"
-  var members = "\"names\":{json.encode(@names)},\"groups\":{json.encode(@groups)}"
-  if @hold_after is some(count) { members += ",\"hold_after\":{count}" }
-  write_file("settings.json", "\{{members},\"chains\":\{\"C\":{chain}}}")
+  var document = json.object().put("names", @names)
+  if not @groups.is_empty() { document = document.put("groups", @groups) }
+  if @hold_after is some(count) { document = document.put("hold_after", count) }
+  chains = Map.of([self] + @other_chains, setup => (setup.chain, setup.chain_json()))
+  write_file("settings.json", document.put("chains", chains).finish())
+}
+
+fn Setup.chain_json(self) -> RawJson {
+  terminals = Map.of(@ids, id => (id, level_json(@own_settings.get(id) else Layer(), Map())))
+  store = level_json(@store_settings, Map.of_pairs([("terminals", terminals)]))
+  level_json(@settings, Map.of_pairs([("stores", Map.of_pairs([(@store, store)]))]))
+}
+
+// The object for a chain, a store or a terminal.
+fn level_json(settings: Layer, take members: Map<Text, Map<Text, RawJson>>) -> RawJson {
+  if not settings.is_empty() { members["settings"] = settings }
+  json.encode_raw(members)
 }
 
 // Runs a command that has to succeed on these settings, and returns what it prints.
@@ -94,7 +118,7 @@ pub fn Setup.command(self, arguments: Str, input: Str = "") -> ignorable Text {
 pub fn Setup.run(self, answers: Str = "") -> ignorable Text { @command("run -", answers) }
 
 pub fn Setup.set(edit self, names: Str, value: Int) {
-  for name in names.words() { @settings[name] = value }
+  for name in names.words() { @settings[name] = json.encode_raw(value) }
 }
 
 // Each terminal has confirmed version 1, where all is 0, and been sent version 2, where all is 1.

@@ -4,7 +4,8 @@ import server/scenarios {
   remove_file, run_command, write_file,
 }
 import ./helpers {
-  Offered, answer, error_result, expect_run, offers, outbox_text, rejection, run_with, saved_bytes,
+  Layer, Offered, Setup, answer, error_result, expect_run, layer, offers, outbox_text, rejection,
+  run_with, saved_bytes,
 }
 
 const example: [u8] = embed "../example/settings.json"
@@ -605,14 +606,16 @@ test "a wait counts from a message that was let go, until a newer one is confirm
   })
 }
 
-// Writes settings for one store that has just these terminals, each with its footer.
-fn write_footers(footers: [(Text, Int)]) {
-  terminals = footers.map(((id, footer)) => "\"{id}\":\{\"settings\":\{\"footer\":{footer}}}")
-  store = "\{\"terminals\":\{{terminals.join(",")}}}"
-  write_file(
-    "settings.json",
-    "\{\"names\":[\"footer\"],\"chains\":\{\"C\":\{\"stores\":\{\"S\":{store}}}}}",
-  )
+// A store that has just these terminals, each with its own footer.
+fn store_of(footers: [(Text, Int)]) -> Setup {
+  Setup {
+    hold_after: none,
+    names: ["footer"],
+    groups: Map(),
+    settings: Layer(),
+    ids: footers.map(((id, _)) => id),
+    own_settings: Map.of(footers, ((id, footer)) => (id, layer("\{\"footer\":{footer}}"))),
+  }
 }
 
 // The versions that `show` lists.
@@ -623,12 +626,12 @@ fn listed_versions(id: Str) -> List<Int> {
 test "a run lets go of an old record's messages, in settings.json or out of it" with scenarios {
   with_example(() => {
     write_file("record.bin", unlimited_record)
-    write_footers([("T1", 14)])
+    store_of([("T1", 14)]).write()
     expect listed_versions("T1").size == 14
     run_with("")
     expect outbox_text().starts_with(`{"terminal":"T1","version":15,"kind":"replace"`)
 
-    write_footers([("T1", 0), ("T2", 0)])
+    store_of([("T1", 0), ("T2", 0)]).write()
     expect listed_versions("T1") == [3, 12, 13, 14, 15]
     expect listed_versions("T2") == [12, 13, 14, 15]
     expect run_command("status").stdout.count("1 (in doubt)  2027-01-07 23:23 UTC") == 2
@@ -645,7 +648,7 @@ test "a run lets go of an old record's messages, in settings.json or out of it" 
 test "a run takes in its answers before it lets messages go" with scenarios {
   with_example(() => {
     write_file("record.bin", unlimited_record)
-    write_footers([("T1", 14)])
+    store_of([("T1", 14)]).write()
     run_with(answer(5, "applied", "T1"))
     expect run_command("show T1").stdout.contains("Confirmed  5 (in doubt)\n")
   })
@@ -662,9 +665,9 @@ fn rejections(id: Str, first: Int, last: Int) -> Text {
 // that.
 test "five terminals go away or stay silent, and catch up" with scenarios {
   with_example(() => {
-    write_footers([("T1", 0), ("T2", 0), ("T3", 0), ("T4", 0), ("T5", 0)])
+    store_of([("T1", 0), ("T2", 0), ("T3", 0), ("T4", 0), ("T5", 0)]).write()
     expect_run("", "0 of 5", "0 updates, 5 replacements")
-    write_footers([("T2", 1), ("T4", 1), ("T5", 1)])
+    store_of([("T2", 1), ("T4", 1), ("T5", 1)]).write()
     expect_run(
       answer(1, "applied", "T1") + answer(1, "applied", "T3") + answer(1, "applied", "T5"),
       "0 of 3",
@@ -678,17 +681,17 @@ test "five terminals go away or stay silent, and catch up" with scenarios {
         """,
     }
 
-    write_footers([("T1", 0), ("T2", 2), ("T3", 0), ("T4", 2), ("T5", 2)])
+    store_of([("T1", 0), ("T2", 2), ("T3", 0), ("T4", 2), ("T5", 2)]).write()
     expect_run("", "0 of 5", "0 updates, 5 replacements")
-    write_footers([("T1", 0), ("T2", 3), ("T3", 0), ("T4", 3), ("T5", 3)])
+    store_of([("T1", 0), ("T2", 3), ("T3", 0), ("T4", 3), ("T5", 3)]).write()
     expect_run(
       answer(2, "applied", "T1") + answer(2, "applied", "T3"),
       "2 of 5",
       "0 updates, 3 replacements",
     )
-    write_footers([("T1", 0), ("T2", 4), ("T3", 0), ("T4", 3), ("T5", 4)])
+    store_of([("T1", 0), ("T2", 4), ("T3", 0), ("T4", 3), ("T5", 4)]).write()
     expect_run("", "2 of 5", "0 updates, 3 replacements")
-    write_footers([("T1", 0), ("T2", 0), ("T3", 0), ("T4", 3), ("T5", 5)])
+    store_of([("T1", 0), ("T2", 0), ("T3", 0), ("T4", 3), ("T5", 5)]).write()
     expect_run(
       answer(1, "applied", "T2")
         + rejections("T2", 2, 5)
@@ -698,7 +701,7 @@ test "five terminals go away or stay silent, and catch up" with scenarios {
       "1 update, 2 replacements",
     )
 
-    write_footers([("T1", 0), ("T2", 0), ("T3", 0), ("T4", 3), ("T5", 0)])
+    store_of([("T1", 0), ("T2", 0), ("T3", 0), ("T4", 3), ("T5", 0)]).write()
     expect_run(
       answer(6, "applied", "T2") + answer(5, "applied", "T4") + rejections("T5", 3, 6),
       "4 of 5",
@@ -711,20 +714,24 @@ test "five terminals go away or stay silent, and catch up" with scenarios {
 // T1 and T3 lack a language, T2 refuses the new tips, and T4 rejects without naming anything.
 test "three terminals have a bundle held back, and are tried again" with scenarios {
   with_example(() => {
-    write_file(
-      "settings.json",
-      """
-        \{"hold_after": 2, "names": ["footer", "languages", "tip.enabled", "tip.presets"],
-          "groups": \{"tipping": ["tip.presets", "tip.enabled"]},
-          "chains": \{"beanery": \{
-            "settings": \{"footer": "a", "languages": ["en"], "tip.enabled": false, "tip.presets": [10]},
-            "stores": \{"harbor": \{"terminals": \{
-              "T1": \{}, "T2": \{}, "T3": \{"settings": \{"languages": ["cy"]}}, "T4": \{}}}}}}}
-        """,
-    )
+    var setup = Setup {
+      names: ["footer", "languages", "tip.enabled", "tip.presets"],
+      groups: Map.of_pairs([("tipping", ["tip.presets", "tip.enabled"])]),
+      chain: "beanery",
+      settings: layer(
+        `{"footer":"a", "languages":["en"], "tip.enabled":false, "tip.presets":[10]}`
+      ),
+      store: "harbor",
+      ids: ["T1", "T2", "T3", "T4"],
+      own_settings: Map.of_pairs([("T3", layer(`{"languages": ["cy"]}`))]),
+    }
+
+    setup.write()
     expect_run("", "0 of 4", "0 updates, 4 replacements")
-    edit_settings(`"a", "languages": ["en"]`, `"b", "languages": ["en", "cy"]`)
-    edit_settings(`false, "tip.presets": [10]`, `true, "tip.presets": [10, 15, 20, 25]`)
+    setup.settings = layer(
+      `{"footer":"b", "languages":["en","cy"], "tip.enabled":true, "tip.presets":[10,15,20,25]}`
+    )
+    setup.write()
     first = answer(1, "applied", "T1")
       + answer(1, "applied", "T2")
       + rejection(1, "languages footer", "bad value", "T3")
@@ -763,40 +770,45 @@ test "three terminals have a bundle held back, and are tried again" with scenari
     }
 
     expect run_command("retry languages") == CommandResult { stdout: "Released 2 holds.\n" }
-    edit_settings(`"T2": {}`, `"T2": {"settings": {"tip.presets": [10, 15, 20]}}`)
+    setup.own_settings["T2"] = layer(`{"tip.presets": [10, 15, 20]}`)
+    setup.write()
     expect_run(second + third, "1 of 4", "3 updates, 0 replacements")
   })
-}
-
-fn write_chains(old_terminals: Str, more_chains: Str = "") {
-  write_file(
-    "settings.json",
-    """
-      \{"hold_after": 1, "names": ["languages", "receipt"], "chains": \{
-        "old": \{"settings": \{"languages": ["en"], "receipt": "Old Chain"},
-          "stores": \{"harbor": \{"terminals": \{{old_terminals}}}}}{more_chains}}}
-      """,
-  )
 }
 
 // T1's id moves to another chain, T2 is swapped after rejecting French, T3 has a needless `resend`,
 // and T4 rejects French and stays.
 test "three of four terminals are resent, and their holds start afresh" with scenarios {
   with_example(() => {
-    write_chains(`"T1": {}, "T2": {}, "T3": {}, "T4": {}`)
+    var setup = Setup {
+      hold_after: 1,
+      names: ["languages", "receipt"],
+      groups: Map(),
+      chain: "old",
+      settings: layer(`{"languages": ["en"], "receipt": "Old Chain"}`),
+      store: "harbor",
+      ids: ["T1", "T2", "T3", "T4"],
+    }
+
+    setup.write()
     expect_run("", "0 of 4", "0 updates, 4 replacements")
-    french = `{"settings": {"languages": ["fr"]}}`
-    others = "\"T2\": {french}, \"T3\": \{}, \"T4\": {french}"
-    write_chains("\"T1\": \{}, {others}")
+    for id in ["T2", "T4"] { setup.own_settings[id] = layer(`{"languages": ["fr"]}`) }
+    setup.write()
     first = answer(1, "applied", "T1")
       + answer(1, "applied", "T2")
       + answer(1, "applied", "T3")
       + answer(1, "applied", "T4")
     expect_run(first, "2 of 4", "2 updates, 0 replacements")
 
-    new_chain = `, "new": {"settings": {"languages": ["en"], "receipt": "New Chain"},`
-      + `"stores": {"market": {"terminals": {"T1": {}}}}}`
-    write_chains(others, new_chain)
+    setup.ids = ["T2", "T3", "T4"]
+    setup.other_chains.push(Setup {
+      chain: "new",
+      settings: layer(`{"languages": ["en"], "receipt": "New Chain"}`),
+      store: "market",
+      ids: ["T1"],
+    })
+
+    setup.write()
     expect run_command("resend T1 T2 T3")
       == CommandResult { stdout: "The next run sends 3 replacements.\n" }
     second =
@@ -828,7 +840,7 @@ test "three of four terminals are resent, and their holds start afresh" with sce
         """,
     }
 
-    edit_settings(`"hold_after": 1`, `"hold_after": null`)
+    edit_settings(`"hold_after":1`, `"hold_after":null`)
     expect run_command("run -")
       == error_result(`settings.json: "hold_after": must be a whole number, 1 or more`)
   })

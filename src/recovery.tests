@@ -147,6 +147,7 @@ type Steps = List<Step> where it.size <= 12
 
 data Story {
   setup: Setup = Setup { ids: ["p"] },
+  changes: Int = 0,
   answers: Text = "",
   diary: Diary = Diary {},
   messages: Map<(Text, Int), Text> = Map(),
@@ -168,7 +169,10 @@ fn Story.play(edit self, step: Step) {
       @setup.ids.retain(other => other != id.name)
       @diary.resent.push(id.name)
     }
-    :change => @setup.settings["a"] += 1
+    :change => {
+      @changes += 1
+      @setup.set("a", @changes)
+    }
     :run => {
       @setup.run(@answers)
       for id, offer in offers() { @messages[(id, offer.version)] = offer.line }
