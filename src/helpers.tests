@@ -131,3 +131,22 @@ pub fn with_change_sent(scene: fn(edit Setup), ids: List<Text> = ["T"]) {
     scene(edit setup)
   })
 }
+
+pub const example: [u8] = embed "../example/settings.json"
+
+pub fn with_example(scene: fn()) {
+  scenarios.run(main.main, autostart: false, files: [("settings.json", example)], scene)
+}
+
+pub fn edit_settings(from: Str, to: Str) {
+  text = read_file("settings.json") else panic("there are settings")
+  expect text.contains(from)
+  write_file("settings.json", text.replace(from, to))
+}
+
+// Has each of the example's terminals confirm its first message.
+pub fn settle() {
+  run_with("")
+  run_with(answer(1, "applied", "T1") + answer(1, "applied", "T2") + answer(1, "applied", "T3"))
+  expect outbox_text() == ""
+}

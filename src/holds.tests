@@ -1,10 +1,10 @@
 // Tests strikes and holds, by running the real main on a simulated machine.
 import server/scenarios {
-  check_all_or_nothing, check_concurrent, read_file_bytes, run_command, write_file,
+  CommandResult, check_all_or_nothing, check_concurrent, read_file_bytes, run_command, write_file,
 }
 import ./helpers {
-  Setup, answer, error_result, outbox_text, rejection, replacement, saved_record, update,
-  with_change_sent,
+  Setup, answer, edit_settings, error_result, expect_run, layer, outbox_text, rejection,
+  replacement, saved_record, update, with_change_sent, with_example,
 }
 
 // Saved before there were strikes, as `with_change_sent` leaves it once T has rejected `a` twice.
@@ -414,5 +414,140 @@ test "an older record opens as if it had had no resend, though its doubt stays" 
     setup.hold_after = 1
     setup.run(rejection(2, "a"))
     expect outbox_text() == replacement(3, `{"a":0,"b":1,"x":1,"y":1}`)
+  })
+}
+
+// T1 and T3 lack a language, T2 refuses the new tips, and T4 rejects without naming anything.
+test "three terminals have a bundle held back, and are tried again" with scenarios {
+  with_example(() => {
+    var setup = Setup {
+      names: ["footer", "languages", "tip.enabled", "tip.presets"],
+      groups: Map.of_pairs([("tipping", ["tip.presets", "tip.enabled"])]),
+      chain: "beanery",
+      settings: layer(
+        `{"footer":"a", "languages":["en"], "tip.enabled":false, "tip.presets":[10]}`
+      ),
+      store: "harbor",
+      ids: ["T1", "T2", "T3", "T4"],
+      own_settings: Map.of_pairs([("T3", layer(`{"languages": ["cy"]}`))]),
+    }
+
+    setup.write()
+    expect_run("", "0 of 4", "0 updates, 4 replacements")
+    setup.settings = layer(
+      `{"footer":"b", "languages":["en","cy"], "tip.enabled":true, "tip.presets":[10,15,20,25]}`
+    )
+    setup.write()
+    first = answer(1, "applied", "T1")
+      + answer(1, "applied", "T2")
+      + rejection(1, "languages footer", "bad value", "T3")
+      + answer(1, "applied", "T4")
+    expect_run(first, "0 of 4", "3 updates, 1 replacement")
+
+    second = rejection(2, "languages", "bad value", "T1").repeat(2)
+      + rejection(2, "tip.enabled tip.presets", id: "T2")
+      + rejection(2, "languages footer", id: "T3")
+      + answer(2, "rejected", "T4")
+    expect_run(second, "0 of 4", "3 updates, 1 replacement", held_back: "1 terminal")
+
+    third = rejection(3, "languages", "no such language", "T1")
+      + rejection(3, "tip.presets", "three at most", "T2")
+      + answer(3, "applied", "T3")
+      + answer(3, "rejected", "T4")
+    expect_run(third, "0 of 4", "3 updates, 0 replacements", held_back: "3 terminals")
+
+    fourth = answer(4, "applied", "T1") + answer(4, "applied", "T2") + answer(4, "applied", "T4")
+    expect_run(fourth, "1 of 4", "0 updates, 0 replacements", held_back: "3 terminals")
+    expect run_command("status") == CommandResult {
+      stdout: """
+        Up to date: 1 of 4 terminals.
+
+        TERMINAL  STORE           CONFIRMED  WAITING SINCE  REFUSALS  STATE
+        T1        beanery/harbor  4          -              0         held back
+        T2        beanery/harbor  4          -              0         held back
+        T3        beanery/harbor  3          -              0         held back
+
+        TERMINAL  HELD BACK                 REASON
+        T1        languages                 no such language
+        T2        tip.enabled, tip.presets  three at most
+        T3        languages                 -
+
+        """,
+    }
+
+    expect run_command("retry languages") == CommandResult { stdout: "Released 2 holds.\n" }
+    setup.own_settings["T2"] = layer(`{"tip.presets": [10, 15, 20]}`)
+    setup.write()
+    expect_run(second + third, "1 of 4", "3 updates, 0 replacements")
+  })
+}
+
+// T1's id moves to another chain, T2 is swapped after rejecting French, T3 has a needless `resend`,
+// and T4 rejects French and stays.
+test "three of four terminals are resent, and their holds start afresh" with scenarios {
+  with_example(() => {
+    var setup = Setup {
+      hold_after: 1,
+      names: ["languages", "receipt"],
+      groups: Map(),
+      chain: "old",
+      settings: layer(`{"languages": ["en"], "receipt": "Old Chain"}`),
+      store: "harbor",
+      ids: ["T1", "T2", "T3", "T4"],
+    }
+
+    setup.write()
+    expect_run("", "0 of 4", "0 updates, 4 replacements")
+    for id in ["T2", "T4"] { setup.own_settings[id] = layer(`{"languages": ["fr"]}`) }
+    setup.write()
+    first = answer(1, "applied", "T1")
+      + answer(1, "applied", "T2")
+      + answer(1, "applied", "T3")
+      + answer(1, "applied", "T4")
+    expect_run(first, "2 of 4", "2 updates, 0 replacements")
+
+    setup.ids = ["T2", "T3", "T4"]
+    setup.other_chains.push(Setup {
+      chain: "new",
+      settings: layer(`{"languages": ["en"], "receipt": "New Chain"}`),
+      store: "market",
+      ids: ["T1"],
+    })
+
+    setup.write()
+    expect run_command("resend T1 T2 T3")
+      == CommandResult { stdout: "The next run sends 3 replacements.\n" }
+    second =
+      rejection(2, "languages", "no French", "T2") + rejection(2, "languages", "no French", "T4")
+    expect_run(second, "0 of 4", "0 updates, 3 replacements", held_back: "1 terminal")
+
+    third = rejection(2, "receipt", "too long", "T1")
+      + answer(3, "applied", "T2")
+      + rejection(2, "receipt", "too long", "T3")
+    expect_run(third, "1 of 4", "0 updates, 2 replacements", held_back: "3 terminals")
+    expect not outbox_text().contains("receipt")
+
+    fourth = answer(3, "applied", "T1") + answer(3, "applied", "T3")
+    expect_run(fourth, "1 of 4", "0 updates, 0 replacements", held_back: "3 terminals")
+    expect run_command("show T1") == CommandResult {
+      stdout: """
+        Terminal   T1
+        Store      new/market
+        Confirmed  3
+        State      held back
+
+        SETTING    DESIRED      CONFIRMED
+        languages  ["en"]       (same)
+        receipt    "New Chain"  -
+
+        TERMINAL  HELD BACK  REASON
+        T1        receipt    too long
+
+        """,
+    }
+
+    edit_settings(`"hold_after":1`, `"hold_after":null`)
+    expect run_command("run -")
+      == error_result(`settings.json: "hold_after": must be a whole number, 1 or more`)
   })
 }

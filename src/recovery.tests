@@ -1,9 +1,78 @@
-// Follows README.md's steps for a damaged or lost record.bin, by running the real main on a
-// simulated machine.
+// Tests a damaged, lost or restored record.bin, and README.md's steps for those, by running the
+// real main on a simulated machine.
 import json
 import server/scenarios { read_file_bytes, remove_file, run_command, write_file }
-import ./helpers { Offered, Setup, answer, offers, outbox_text, saved_bytes, with_change_sent }
+import ./helpers {
+  Offered, Setup, answer, edit_settings, error_result, offers, outbox_text, run_with, saved_bytes,
+  settle, with_change_sent, with_example,
+}
 import ./main
+
+test "a damaged or lost record stops the run" with scenarios {
+  with_example(() => {
+    expect run_command("run").exit_code == 0
+    write_file("record.bin", "nonsense")
+    expect run_command("run") == error_result("record.bin is damaged")
+    remove_file("record.bin")
+    expect run_command("run")
+      == error_result("record.bin is missing, but outbox.jsonl shows that there was one")
+  })
+}
+
+test "a record that's damaged into another valid one stops the run" with scenarios {
+  with_example(() => {
+    settle()
+
+    // If T3's history went under another id, its next message would be a second version 1.
+    var saved = saved_bytes()
+    at = saved.find_bytes("T3") else panic("it has T3's history")
+    saved[at + 1] = '7'
+    write_file("record.bin", saved)
+    expect run_command("run") == error_result("record.bin is damaged")
+    expect outbox_text() == ""
+  })
+}
+
+test "a record that's restored from a backup uses no version in the outbox again" with scenarios {
+  with_example(() => {
+    settle()
+    backup = saved_bytes()
+    edit_settings("Merci !", "Merci bien !")
+    run_with("")
+
+    // T3 applies that version 2, and its answer comes only after the restore and another change.
+    write_file("record.bin", backup)
+    edit_settings("Merci bien !", "Au revoir !")
+    run_with("")
+    run_with(answer(2, "applied", "T3"))
+    expect run_command("status").stdout.starts_with("Up to date: 2 of 3 terminals.")
+    expect outbox_text().starts_with(`{"terminal":"T3","version":3,"kind":"replace"`)
+  })
+}
+
+test "a restored record learns of a terminal that has come and gone since" with scenarios {
+  with_example(() => {
+    settle()
+    backup = saved_bytes()
+    edit_settings(`"T3": {}`, `"T4": {}`)
+    run_with("")
+    write_file("record.bin", backup)
+    edit_settings(`"T4": {}`, `"T3": {}`)
+    run_with("")
+    edit_settings(`"T3": {}`, `"T4": {}`)
+    run_with("")
+    expect outbox_text().starts_with(`{"terminal":"T4","version":2,"kind":"replace"`)
+  })
+}
+
+test "starting afresh with all the old answers uses no version again" with scenarios {
+  with_example(() => {
+    run_with(
+      answer(7, "applied", "T1") + answer(40, "rejected", "T1") + answer(39, "applied", "T1")
+    )
+    expect outbox_text().contains(`"terminal":"T1","version":41,"kind":"replace"`)
+  })
+}
 
 fn Setup.start_afresh(self, answers: Str) {
   remove_file("record.bin")
