@@ -89,12 +89,12 @@ pub data Setup {
 }
 
 // It leaves out each optional member that would be empty.
-pub fn Setup.write(self) {
+pub fn Setup.write(self, path: Str = "settings.json") {
   var document = json.object().put("names", @names)
   if not @groups.is_empty() { document = document.put("groups", @groups) }
   if @hold_after is some(count) { document = document.put("hold_after", count) }
   chains = Map.of([self] + @other_chains, setup => (setup.chain, setup.chain_json()))
-  write_file("settings.json", document.put("chains", chains).finish())
+  write_file(path, document.put("chains", chains).finish())
 }
 
 fn Setup.chain_json(self) -> RawJson {

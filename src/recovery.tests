@@ -1,10 +1,10 @@
 // Tests a damaged, lost or restored record.bin, and README.md's steps for those, by running the
 // real main on a simulated machine.
 import json
-import server/scenarios { read_file_bytes, remove_file, run_command, write_file }
+import server/scenarios { CommandResult, read_file_bytes, remove_file, run_command, write_file }
 import ./helpers {
-  Offered, Setup, answer, edit_settings, error_result, offers, outbox_text, run_with, saved_bytes,
-  settle, with_change_sent, with_example,
+  Offered, Setup, answer, edit_settings, error_result, layer, offers, outbox_text, output_of,
+  replacement, run_with, saved_bytes, settle, update, with_change_sent, with_example,
 }
 import ./main
 
@@ -315,5 +315,65 @@ test "recovery needs no knowledge of the backup, and uses no version again" (
     story.setup.run()
     story.expect_no_reuse(highest)
     for id in story.diary.resent { expect offers()[id].line.contains(`"kind":"replace"`) }
+  })
+}
+
+test "a shop in another folder starts afresh, catches up, and then has its record damaged"
+    with scenarios {
+  scenarios.run(main.main, autostart: false, () => {
+    var setup = Setup {
+      hold_after: none,
+      names: ["footer", "languages", "tip.enabled", "tip.presets"],
+      groups: Map.of_pairs([("tipping", ["tip.enabled", "tip.presets"])]),
+      chain: "beanery",
+      settings: layer(
+        `{"footer":"Thanks", "languages":["en"], "tip.enabled":true, "tip.presets":[10,15]}`
+      ),
+      store: "harbor",
+      store_settings: layer(`{"languages": ["fr", "en"], "tip.presets": [5, 10]}`),
+      ids: ["T1", "T2"],
+      own_settings: Map.of_pairs([("T1", layer(`{"footer": null}`))]),
+    }
+
+    setup.write("shop/settings.json")
+    french = `{"languages":["fr"]}`
+    write_file("shop/outbox.jsonl", update(2, 1, french, "T1") + replacement(3, french, "T2"))
+    write_file("acks.jsonl", answer(1, "applied", "T1") + answer(4, "applied", "T9"))
+    expect run_command("--dir shop run acks.jsonl")
+      == error_result("record.bin is missing, but outbox.jsonl shows that there was one")
+    expect output_of("--dir shop --recovering run acks.jsonl")
+      == "Up to date: 0 of 2 terminals.\nOutbox: 0 updates, 2 replacements.\n"
+    expect output_of("--dir shop --recovering forget T9 T8") == "Forgot 2 terminals.\n"
+
+    // T2's answer is about its message from before the loss.
+    answers = answer(1, "applied", "T7") + answer(3, "applied", "T1") + answer(3, "applied", "T2")
+    expect run_command("--dir shop run acks.jsonl -", input: answers) == CommandResult {
+      exit_code: 1,
+      stdout: "Up to date: 1 of 2 terminals.\nOutbox: 0 updates, 1 replacement.\n",
+      stderr: "owed: -:1: skipped: there's no such terminal\n",
+    }
+
+    expect output_of("--dir shop show T1") == """
+      Terminal   T1
+      Store      beanery/harbor
+      Confirmed  3
+      State      up to date
+
+      SETTING      DESIRED      CONFIRMED
+      languages    ["fr","en"]  (same)
+      tip.enabled  true         (same)
+      tip.presets  [5,10]       (same)
+
+      """
+
+    setup.store_settings = layer(`{"languages": ["fr", "en"], "tip.presets": [5, 10, 20]}`)
+    setup.write("shop/settings.json")
+    expect output_of("--dir shop run acks.jsonl -", answer(4, "applied", "T2"))
+      == "Up to date: 0 of 2 terminals.\nOutbox: 2 updates, 0 replacements.\n"
+    expect output_of("--dir shop run -", answer(4, "wrong_base", "T1") + answer(5, "applied", "T2"))
+      == "Up to date: 1 of 2 terminals.\nOutbox: 0 updates, 1 replacement.\n"
+
+    write_file("shop/record.bin", "nonsense\n")
+    expect run_command("--dir shop --recovering run") == error_result("record.bin is damaged")
   })
 }
