@@ -4,13 +4,13 @@ import ./values { Groups, Settings, Value }
 // The new value of each setting that an update carries. A none removes the setting.
 pub type Changes = Map<Text, Value?>
 
-// A terminal that holds `start`, and sets or removes all that's in `changes`, holds just `desired`.
-pub spec fn leads_to(start: Settings, changes: Changes, desired: Settings) -> Bool {
+// A terminal that has `start`, and sets or removes all that's in `changes`, has just `target`.
+pub spec fn leads_to(start: Settings, changes: Changes, target: Settings) -> Bool {
   every name: Text {
     if changes.has(name) {
-      desired.get(name) == changes[name]
+      target.get(name) == changes[name]
     } else {
-      desired.get(name) == start.get(name)
+      target.get(name) == start.get(name)
     }
   }
 }
@@ -19,55 +19,55 @@ pub spec fn leads_to(start: Settings, changes: Changes, desired: Settings) -> Bo
 pub spec fn keeps_groups_whole(
   start: Settings,
   changes: Changes,
-  desired: Settings,
+  target: Settings,
   groups: Groups,
 ) -> Bool {
   every name: Text, other: Text {
     if changes.has(name) and groups.has(name) and groups.get(other) == groups.get(name) {
-      changes.has(other) or not (start.has(other) or desired.has(other))
+      changes.has(other) or not (start.has(other) or target.has(other))
     }
   }
 }
 
 // A setting is in `changes` only if it has changed, or another in its group has.
-pub spec fn is_small(start: Settings, changes: Changes, desired: Settings, groups: Groups) -> Bool {
+pub spec fn is_small(start: Settings, changes: Changes, target: Settings, groups: Groups) -> Bool {
   every name, _ in changes {
-    start.get(name) != desired.get(name) or any other, group in groups {
-      groups.get(name) == group and start.get(other) != desired.get(other)
+    start.get(name) != target.get(name) or any other, group in groups {
+      groups.get(name) == group and start.get(other) != target.get(other)
     }
   }
 }
 
-pub fn between(start: Settings, desired: Settings, groups: Groups) -> Changes {
-  claim leads_to(start, result, desired)
-  claim keeps_groups_whole(start, result, desired, groups)
-  claim is_small(start, result, desired, groups)
+pub fn between(start: Settings, target: Settings, groups: Groups) -> Changes {
+  claim leads_to(start, result, target)
+  claim keeps_groups_whole(start, result, target, groups)
+  claim is_small(start, result, target, groups)
 
-  touched = changed_groups(start, desired, groups)
+  touched = changed_groups(start, target, groups)
   var changes = Changes()
-  for name, value in desired {
+  for name, value in target {
     invariant every done: Text {
       changes.has(done)
-        == (desired.has(done)
+        == (target.has(done)
           and not _rest.has(done)
-          and must_travel(done, start, desired, groups, touched))
+          and must_travel(done, start, target, groups, touched))
     }
 
-    invariant every done, choice in changes { choice == desired.get(done) }
+    invariant every done, choice in changes { choice == target.get(done) }
 
-    if must_travel(name, start, desired, groups, touched) { changes[name] = value }
+    if must_travel(name, start, target, groups, touched) { changes[name] = value }
   }
 
   spec to_set = changes
   for name, _ in start {
     invariant every done: Text {
       changes.has(done)
-        == (to_set.has(done) or (start.has(done) and not _rest.has(done) and not desired.has(done)))
+        == (to_set.has(done) or (start.has(done) and not _rest.has(done) and not target.has(done)))
     }
 
-    invariant every done, choice in changes { choice == desired.get(done) }
+    invariant every done, choice in changes { choice == target.get(done) }
 
-    if not desired.has(name) { changes[name] = none }
+    if not target.has(name) { changes[name] = none }
   }
 
   changes
@@ -76,25 +76,25 @@ pub fn between(start: Settings, desired: Settings, groups: Groups) -> Changes {
 fn must_travel(
   name: Text,
   start: Settings,
-  desired: Settings,
+  target: Settings,
   groups: Groups,
   touched: Set<Text>,
 ) -> Bool {
-  start.get(name) != desired.get(name) or (groups.get(name) is some(group) and touched.has(group))
+  start.get(name) != target.get(name) or (groups.get(name) is some(group) and touched.has(group))
 }
 
-fn changed_groups(start: Settings, desired: Settings, groups: Groups) -> Set<Text> {
+fn changed_groups(start: Settings, target: Settings, groups: Groups) -> Set<Text> {
   claim every name, group in groups {
-    if start.get(name) != desired.get(name) { result.has(group) }
+    if start.get(name) != target.get(name) { result.has(group) }
   }
 
   claim every changed in result {
-    any name, group in groups { group == changed and start.get(name) != desired.get(name) }
+    any name, group in groups { group == changed and start.get(name) != target.get(name) }
   }
 
   var touched = Set<Text>()
   for name, group in groups {
-    if start.get(name) != desired.get(name) { touched.add(group) }
+    if start.get(name) != target.get(name) { touched.add(group) }
   }
 
   touched

@@ -3,9 +3,9 @@ fn settings_of(pairs: [(Str, Int)]) -> Settings {
 }
 
 // Describes the changes as in "a=1 b=gone", with x, y and z in one group.
-fn changes_between(start: [(Str, Int)], desired: [(Str, Int)]) -> Text {
+fn changes_between(start: [(Str, Int)], target: [(Str, Int)]) -> Text {
   groups: Groups = Map.of_pairs([("x", "g"), ("y", "g"), ("z", "g")])
-  changes = between(settings_of(start), settings_of(desired), groups)
+  changes = between(settings_of(start), settings_of(target), groups)
   changes.map((name, value) => "{name}={value?.json else "gone"}").sorted().join(" ")
 }
 

@@ -1,9 +1,10 @@
-// The vendor's chains, stores and terminals, and the settings that each terminal should have.
+// The vendor's chains, stores and terminals, and the settings that are desired for each terminal.
 import ./values { Groups, Settings, Value }
 
 // What one chain, store or terminal sets. A none takes away a setting that would be inherited.
 pub type Layer = Map<Text, Value?>
 
+// `desired` is what settings.json asks, whatever is held back.
 pub data Terminal { chain: Text, store: Text, desired: Settings }
 
 // How many strikes it takes to hold a bundle back.

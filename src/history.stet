@@ -6,7 +6,7 @@ import ./fleet { HoldAfter }
 import ./rules
 import ./values { Groups, Settings }
 
-// Each terminal's messages are numbered from 1. Version 0 is whatever it held before the first.
+// Each terminal's messages are numbered from 1. Version 0 is whatever it had before the first.
 pub type Version = Int where it >= 0
 
 pub data Update { base: Version, changes: Changes }
@@ -14,7 +14,7 @@ pub data Update { base: Version, changes: Changes }
 pub data Message {
   version: Version,
   sent_at: Moment,
-  settings: Settings,  // All that the terminal holds once it has applied this.
+  settings: Settings,  // All that the terminal has once it has applied this.
   update: Update?,     // This is none in a complete replacement.
 }
 
@@ -229,13 +229,12 @@ pub fn History.prepare(
   message
 }
 
-// Forgets all but the newest unanswered messages. The terminal may have applied one that's
-// forgotten.
+// Drops all but the newest unanswered messages. The terminal may have applied one that's dropped.
 pub fn History.let_go(edit self) {
   claim rules.lets_go(old self, self)
 
   while @awaited.size > max_awaited {
-    invariant rules.forgets_only_oldest_with_doubt(old self, self)
+    invariant rules.drops_only_oldest_with_doubt(old self, self)
 
     oldest = @awaited.keys().min() else break
     sent_at = @awaited[oldest].sent_at
@@ -375,18 +374,18 @@ fn add_strike(
   strikes[bundle].reasons[version] = reason
 }
 
-// Strikes stand while settings.json asks for just what was rejected, and that isn't what's
-// confirmed.
+// Strikes stand while settings.json asks for just what was rejected, and the fallback has
+// something else.
 fn Strikes.stand(
   self,
   bundle: Bundle,
-  confirmed: Settings,
+  fallback: Settings,
   desired: Settings,
   groups: Groups,
 ) -> Bool {
   bundles.is_intact(bundle, groups)
     and agree_on(bundle, @values, desired)
-    and not agree_on(bundle, confirmed, desired)
+    and not agree_on(bundle, fallback, desired)
 }
 
 pub fn Strikes.latest_reason(self) -> Str {
@@ -394,8 +393,8 @@ pub fn Strikes.latest_reason(self) -> Str {
 }
 
 pub fn History.clear_outdated_strikes(edit self, desired: Settings, groups: Groups) {
-  confirmed = settings_after(@resent_version, @confirmed)
-  @strikes.retain((bundle, strikes) => strikes.stand(bundle, confirmed, desired, groups))
+  fallback = settings_after(@resent_version, @confirmed)
+  @strikes.retain((bundle, strikes) => strikes.stand(bundle, fallback, desired, groups))
 }
 
 pub fn History.clear_strikes(edit self) { @strikes.clear() }

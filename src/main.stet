@@ -73,13 +73,13 @@ claim before folder.load_record(_, may_start_afresh) {
 }
 
 // Whatever code lies between loading and saving, it takes an answer to confirm a message, and an
-// answer or a doubt to forget one.
+// answer or a doubt to drop one.
 claim before folder.save_record(_, saved) {
   last folder.load_record returned loaded and is_explained_by_answers(loaded, saved)
 }
 
 spec fn is_explained_by_answers(was: Record, now: Record) -> Bool {
-  confirms_only_by_answer(was, now) and forgets_only_by_answer_or_doubt(was, now)
+  confirms_only_by_answer(was, now) and drops_only_by_answer_or_doubt(was, now)
 }
 
 spec fn confirms_only_by_answer(was: Record, now: Record) -> Bool {
@@ -91,7 +91,7 @@ spec fn confirms_only_by_answer(was: Record, now: Record) -> Bool {
   }
 }
 
-spec fn forgets_only_by_answer_or_doubt(was: Record, now: Record) -> Bool {
+spec fn drops_only_by_answer_or_doubt(was: Record, now: Record) -> Bool {
   every id: Text, version: Int {
     history = now.history_of(id)
     if was.history_of(id).awaited.has(version) and not history.awaited.has(version) {
@@ -394,7 +394,7 @@ fn forget(dir: Folder, ids: [Text], is_recovering: Bool) {
 }
 
 fn status(dir: Folder) {
-  // It judges by the record as it was saved, with nothing forgotten or assumed.
+  // It judges by the record as it was saved, with nothing dropped or assumed.
   claim before lag.laggards(_, record) {
     last folder.load_record returned loaded and identical(record, loaded)
   }

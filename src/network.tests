@@ -1,6 +1,6 @@
 // Plays the real command against terminals that follow README.md's protocol, over a network that
 // loses, repeats and reorders messages and answers. The terminals see only the JSON, and this file
-// works out what they should hold without the program's help.
+// works out what they should have without the program's help.
 import json
 import server/scenarios { run_command, write_file }
 import ./helpers { outbox_text, saved_bytes }
@@ -46,7 +46,7 @@ data Device {
   seen: Int = 0,
   latest_answer: Answer? = none,
   resets: Int = 0,
-  seen_before_reset: Int = 0,  // The highest version that it has forgotten.
+  seen_before_reset: Int = 0,  // The highest version that a reset has erased.
   is_reset_reported: Bool = true,
 }
 
@@ -65,7 +65,7 @@ type Strike = Map<Text, Int?>
 
 // What the record should know of one terminal, as far as holds depend on it.
 data Ledger {
-  confirmed: Map<Text, Int> = Map(),
+  fallback: Map<Text, Int> = Map(),  // What it has confirmed since its latest `resend`.
   unanswered: List<Int> = [],
   strikes: List<Strike> = [],
   is_forgotten: Bool = false,
@@ -86,7 +86,7 @@ data World {
   devices: Map<Id, Device> = Map.of(Id.all, id => (id, Device {})),
   outbox: Map<Id, Text> = Map(),
   messages: Map<(Id, Int), Text> = Map(),
-  meant: Map<(Id, Int), Map<Text, Int>> = Map(),  // What was desired when each was written.
+  meant: Map<(Id, Int), Map<Text, Int>> = Map(),  // The target when each was written.
   answers: List<Answer> = [],
   inbox: List<Answer> = [],
   heard: List<Answer> = [],  // All that runs have been given.
@@ -99,7 +99,7 @@ data World {
 }
 
 // What settings.json asks.
-fn World.asked(self, id: Id) -> Map<Text, Int> {
+fn World.desired(self, id: Id) -> Map<Text, Int> {
   levels: List<Level> = if id is :near {
     [:terminal(id), :store, :chain]
   } else {
@@ -125,8 +125,12 @@ fn World.can_hold(self, id: Id) -> Bool { @hold_after is not none and not @taken
 
 // The one strike against this setting's bundle that a run wouldn't clear, if there is one.
 fn World.lasting_strike(self, id: Id, name: Name) -> Strike? {
-  asked = @bundle_values(name, @asked(id))
-  if @can_hold(id) and asked != @bundle_values(name, @ledgers[id].confirmed) { asked } else { none }
+  desired = @bundle_values(name, @desired(id))
+  if @can_hold(id) and desired != @bundle_values(name, @ledgers[id].fallback) {
+    desired
+  } else {
+    none
+  }
 }
 
 fn World.is_held(self, id: Id, name: Name) -> Bool {
@@ -134,11 +138,12 @@ fn World.is_held(self, id: Id, name: Name) -> Bool {
     and @ledgers[id].strikes.count(strike => strike == @lasting_strike(id, name)) >= enough
 }
 
-fn World.desired(self, id: Id) -> Map<Text, Int> {
-  asked = @asked(id)
+// What's desired, but for what's held back.
+fn World.target(self, id: Id) -> Map<Text, Int> {
+  desired = @desired(id)
   var settings = Map<Text, Int>()
   for name in Name.all {
-    source = if @is_held(id, name) { @ledgers[id].confirmed } else { asked }
+    source = if @is_held(id, name) { @ledgers[id].fallback } else { desired }
     if source.get(name.name) is some(value) { settings[name.name] = value }
   }
 
@@ -151,11 +156,11 @@ fn World.note_answer(edit self, answer: Answer) {
   sent = @meant[(id, answer.version)]
   @ledgers[id].unanswered.retain(version => version != answer.version)
   if answer.outcome == "applied" {
-    @ledgers[id].confirmed = sent
+    @ledgers[id].fallback = sent
     @ledgers[id].unanswered.retain(version => version > answer.version)
   } else if answer.objection is some(name) {
     strike = @bundle_values(name, sent)
-    if strike == @bundle_values(name, @asked(id)) { @ledgers[id].strikes.push(strike) }
+    if strike == @bundle_values(name, @desired(id)) { @ledgers[id].strikes.push(strike) }
   }
 }
 
@@ -250,10 +255,10 @@ fn World.run(edit self, is_recovering: Bool = false) {
     unanswered.push_unique(key.1)
     if unanswered.size > 4 { _ = unanswered.remove(0) }
 
-    // A version always means the same message, and it's for what is desired now.
+    // A version always means the same message, and it's for the present target.
     expect @messages.get_or_insert(key, line) == line
-    desired = @desired(id)
-    expect @meant.get_or_insert(key, desired) == desired
+    target = @target(id)
+    expect @meant.get_or_insert(key, target) == target
     if message.at("kind").text() == "update" { @check_update(id, message.root()) }
   }
 
@@ -268,10 +273,10 @@ fn World.run(edit self, is_recovering: Bool = false) {
     }
 
     @ledgers[id].is_forgotten = false
-    expect @outbox.has(id) == not @is_known_to_hold_desired(id)
+    expect @outbox.has(id) == not @is_known_to_have_target(id)
 
-    // A terminal that's owed nothing really has what's desired.
-    expect @outbox.has(id) or @devices[id].settings == @desired(id) or @has_hidden_reset(id)
+    // A terminal that's owed nothing really has its target.
+    expect @outbox.has(id) or @devices[id].settings == @target(id) or @has_hidden_reset(id)
   }
 }
 
@@ -283,26 +288,26 @@ fn World.last_written(self, id: Id) -> Int {
 fn World.let_go(edit self, id: Id) {
   answers = @heard.filter(answer => answer.id == id)
   applied = answers.filter(answer => answer.outcome == "applied").map(answer => answer.version)
-  held = applied.max() else 0
+  confirmed = applied.max() else 0
   var unanswered = 0
-  for version in reverse (held + 1)..=@last_written(id) {
+  for version in reverse (confirmed + 1)..=@last_written(id) {
     if not answers.any(answer => answer.version == version) { unanswered += 1 }
     if unanswered > 4 { @doubted[id] = max(@doubted.get(id) else 0, version) }
   }
 }
 
-// Going by the answers that were heard, it applied the desired settings and rejected all since.
-fn World.is_known_to_hold_desired(self, id: Id) -> Bool {
+// Going by the answers that were heard, it applied its target and rejected all since.
+fn World.is_known_to_have_target(self, id: Id) -> Bool {
   answers = @heard.filter(answer => answer.id == id)
   applied = answers.filter(answer => answer.outcome == "applied").map(answer => answer.version)
-  held = applied.max() else return false
-  for version in held..=@last_written(id) {
+  confirmed = applied.max() else return false
+  for version in confirmed..=@last_written(id) {
     outcomes = answers.filter(answer => answer.version == version).map(answer => answer.outcome)
-    expected: Text = if version == held { "applied" } else { "rejected" }
+    expected: Text = if version == confirmed { "applied" } else { "rejected" }
     if Set.of(outcomes) != Set.of([expected]) { return false }
   }
 
-  held > (@doubted.get(id) else 0) and @meant[(id, held)] == @desired(id)
+  confirmed > (@doubted.get(id) else 0) and @meant[(id, confirmed)] == @target(id)
 }
 
 // Whether the terminal was reset, and nothing that the command has been given could show it. Only
@@ -322,14 +327,13 @@ fn World.check_update(self, id: Id, update: json.Node) {
   expect [base, update.at("version").int()].has(@devices[id].version) or @has_hidden_reset(id)
 
   start = @meant[(id, base)]
-  desired = @desired(id)
-  var expected =
-    Name.all.map(name => name.name).filter(name => start.get(name) != desired.get(name))
+  target = @target(id)
+  var expected = Name.all.map(name => name.name).filter(name => start.get(name) != target.get(name))
   if @is_grouped and (expected.has("a") or expected.has("b")) { expected.extend(["a", "b"]) }
   carried =
     update.at("set").decode<Map<Text, Int>>().keys() + update.at("remove").decode<List<Text>>()
   expect Set.of(carried)
-    == Set.of(expected.filter(name => start.has(name) or desired.has(name)).map(name => "{name}"))
+    == Set.of(expected.filter(name => start.has(name) or target.has(name)).map(name => "{name}"))
 }
 
 // Returns the result to answer with.
@@ -382,7 +386,7 @@ fn World.resend(edit self, id: Id, is_recovering: Bool = false) {
   @doubt(id)
 }
 
-// The command has been shown that the terminal may hold anything.
+// The command has been shown that the terminal may have any settings.
 fn World.doubt(edit self, id: Id) {
   @doubted[id] = @last_written(id)
   @devices[id].is_reset_reported = true
@@ -509,11 +513,11 @@ fn World.catch_up(edit self) {
   refusing = Id.all.filter(id => @must_refuse(id))
   @exchange()
 
-  // A refusal may itself show that a terminal has what's desired, if the vendor went back to that.
-  expect Set.of(@outbox.keys()) == Set.of(refusing.filter(id => not @is_known_to_hold_desired(id)))
+  // A refusal may itself show that a terminal has its target, if the vendor went back to that.
+  expect Set.of(@outbox.keys()) == Set.of(refusing.filter(id => not @is_known_to_have_target(id)))
   if not refusing.is_empty() { @exchange() }
   expect @outbox.is_empty()
-  for id, device in @devices { expect device.settings == @desired(id) }
+  for id, device in @devices { expect device.settings == @target(id) }
 }
 
 // Takes these steps between two times at which every terminal is up to date.
@@ -532,7 +536,7 @@ fn play_story(steps: [Step], runs_often: Bool) {
   })
 }
 
-test "terminals get exactly what's desired, whatever the network does" (
+test "terminals get exactly their targets, whatever the network does" (
   steps: Steps,
   runs_often: Bool,
 ) with scenarios {
@@ -549,7 +553,7 @@ test "a terminal gets all but what's held, whatever the network does" (
   play_story(opening + steps + [Step.run], runs_often)
 }
 
-test "new hardware with a forgotten id gets what's desired, whatever the old one said" (
+test "new hardware with a forgotten id gets its target, whatever the old one said" (
   objection: Name?,
   steps: Steps,
   runs_often: Bool,

@@ -148,13 +148,13 @@ pub fn terminal_details(id: Str, terminal: Terminal, fleet: Fleet, history: Hist
 fn settings_table(desired: Settings, confirmed: Settings) -> Text {
   var rows: List<List<Text>> = [["SETTING", "DESIRED", "CONFIRMED"]]
   for name in Set.of(desired.keys() + confirmed.keys()).keys().sorted() {
-    held: Text = if confirmed.get(name) == desired.get(name) {
+    confirmed_value: Text = if confirmed.get(name) == desired.get(name) {
       "(same)"
     } else {
       confirmed.get(name)?.json else "-"
     }
 
-    rows.push([name, desired.get(name)?.json else "-", held])
+    rows.push([name, desired.get(name)?.json else "-", confirmed_value])
   }
 
   unicode.format_table(rows, [])

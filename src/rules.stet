@@ -6,7 +6,7 @@ import ./fleet { HoldAfter }
 import ./history { Answer, Confirmed, History, Message, Strikes }
 import ./values { Groups, Settings }
 
-// What decides the settings that one terminal should get.
+// What decides one terminal's target.
 pub spec data Goal {
   desired: Settings,
   groups: Groups,
@@ -32,9 +32,9 @@ pub spec fn goal_for(
   }
 }
 
-// From a `resend` until it confirms a message sent after that, a terminal has confirmed nothing as
-// far as holds go.
-spec fn Goal.confirmed_settings(self) -> Settings {
+// What a held bundle falls back to. From a `resend` until it confirms a message sent after that, a
+// terminal has confirmed nothing as far as holds go.
+spec fn Goal.fallback(self) -> Settings {
   if @confirmed is some(last) and last.version > @resent_version {
     last.settings
   } else {
@@ -50,7 +50,7 @@ pub spec fn Goal.holds(self, bundle: Bundle) -> Bool {
     and @strikes[bundle].reasons.size >= enough
     and is_bundle(bundle, @groups)
     and have_same_values(bundle, @strikes[bundle].values, @desired)
-    and not have_same_values(bundle, @confirmed_settings(), @desired)
+    and not have_same_values(bundle, @fallback(), @desired)
 }
 
 pub spec fn Goal.holds_setting(self, name: Text) -> Bool {
@@ -63,11 +63,11 @@ pub proof fn holds_groups_whole(goal: Goal, name: Text, other: Text) {
   claim if goal.holds_setting(name) { goal.holds_setting(other) }
 }
 
-// These are exactly what settings.json asks, except that what's held is as it was last confirmed.
+// These are the target: exactly what's desired, except that what's held is as the fallback has it.
 pub spec fn Goal.is_met_by(self, settings: Settings) -> Bool {
   every name: Text {
     if @holds_setting(name) {
-      settings.get(name) == @confirmed_settings().get(name)
+      settings.get(name) == @fallback().get(name)
     } else {
       settings.get(name) == @desired.get(name)
     }
@@ -82,13 +82,13 @@ pub spec fn is_served(
   groups: Groups,
   hold_after: HoldAfter?,
 ) -> Bool {
-  gives_desired(owed, goal_for(history, desired, groups, hold_after))
+  gives_target(owed, goal_for(history, desired, groups, hold_after))
     and assumes_only_what_is_known(history, owed)
 }
 
-// A terminal gets nothing only if it has confirmed what's desired. An update starts from what was
-// confirmed, and gives exactly the desired settings.
-spec fn gives_desired(owed: Message?, goal: Goal) -> Bool {
+// A terminal gets nothing only if it has confirmed its target. An update starts from what was
+// confirmed, and gives exactly the target.
+spec fn gives_target(owed: Message?, goal: Goal) -> Bool {
   message = owed else return goal.confirmed is some(last) and goal.is_met_by(last.settings)
   update = message.update else return goal.is_met_by(message.settings)
   goal.is_met_by(message.settings)
@@ -115,9 +115,9 @@ spec fn assumes_only_what_is_known(history: History, owed: Message?) -> Bool {
 
 // The terminal has confirmed what's desired, and can't be at any other version.
 pub spec fn is_up_to_date(history: History, desired: Settings) -> Bool {
-  history.confirmed is some(held)
-    and held.settings == desired
-    and held.version > history.doubted_version
+  history.confirmed is some(confirmed)
+    and confirmed.settings == desired
+    and confirmed.version > history.doubted_version
     and history.awaited.is_empty()
 }
 
@@ -129,15 +129,17 @@ pub spec fn is_no_more_than_needed(
   groups: Groups,
   hold_after: HoldAfter?,
 ) -> Bool {
-  if was.confirmed is some(held) and held.version > was.doubted_version and was.awaited.is_empty() {
+  if was.confirmed is some(confirmed)
+      and confirmed.version > was.doubted_version
+      and was.awaited.is_empty() {
     goal = goal_for(was, desired, groups, hold_after)
-    if goal.is_met_by(held.settings) { owed is none } else { owed?.update is not none }
+    if goal.is_met_by(confirmed.settings) { owed is none } else { owed?.update is not none }
   } else {
     true
   }
 }
 
-// Sending confirms nothing, ends no doubt and forgets no unanswered message. The message is on
+// Sending confirms nothing, ends no doubt and drops no unanswered message. The message is on
 // record as the newest, and either was so already or has a number that was never used.
 pub spec fn only_records(was: History, now: History, owed: Message?) -> Bool {
   identical(now.confirmed, was.confirmed)
@@ -155,7 +157,7 @@ pub spec fn only_records(was: History, now: History, owed: Message?) -> Bool {
     }
 }
 
-// Nothing has been confirmed, and no unanswered message has been forgotten.
+// Nothing has been confirmed, and no unanswered message has been dropped.
 pub spec fn settles_nothing(was: History, now: History) -> Bool {
   identical(now.confirmed, was.confirmed)
     and every version, message in was.awaited { identical(now.awaited.get(version), some(message)) }
@@ -164,19 +166,19 @@ pub spec fn settles_nothing(was: History, now: History) -> Bool {
 // The four newest unanswered messages stay. The terminal is in doubt up to the newest of the
 // others, and no further than that calls for.
 pub spec fn lets_go(was: History, now: History) -> Bool {
-  now.awaited.size == min(was.awaited.size, 4) and forgets_only_oldest_with_doubt(was, now)
+  now.awaited.size == min(was.awaited.size, 4) and drops_only_oldest_with_doubt(was, now)
 }
 
-pub spec fn forgets_only_oldest_with_doubt(was: History, now: History) -> Bool {
+pub spec fn drops_only_oldest_with_doubt(was: History, now: History) -> Bool {
   now.last_version == was.last_version
     and identical(now.confirmed, was.confirmed)
     and identical(now.refusals, was.refusals)
     and identical(now.strikes, was.strikes)
     and now.resent_version == was.resent_version
     and now.doubted_version >= was.doubted_version
-    and (now.doubted_version == was.doubted_version or is_forgotten(was, now, now.doubted_version))
+    and (now.doubted_version == was.doubted_version or is_dropped(was, now, now.doubted_version))
     and every version: Int {
-      if is_forgotten(was, now, version) {
+      if is_dropped(was, now, version) {
         version <= now.doubted_version
           and version < now.last_version
           and every kept, _ in now.awaited { kept > version }
@@ -186,7 +188,7 @@ pub spec fn forgets_only_oldest_with_doubt(was: History, now: History) -> Bool {
     }
 }
 
-spec fn is_forgotten(was: History, now: History, version: Int) -> Bool {
+spec fn is_dropped(was: History, now: History, version: Int) -> Bool {
   was.awaited.has(version) and not now.awaited.has(version)
 }
 
@@ -215,9 +217,9 @@ spec fn confirms_only_what_was_applied(
   answer: Answer,
 ) -> Bool {
   if answer is :applied and was.awaited.has(version) {
-    now.confirmed is some(held)
-      and held.version == version
-      and identical(held.settings, was.awaited[version].settings)
+    now.confirmed is some(confirmed)
+      and confirmed.version == version
+      and identical(confirmed.settings, was.awaited[version].settings)
   } else {
     identical(now.confirmed, was.confirmed)
   }
@@ -349,8 +351,8 @@ pub spec fn grew_from(was: History, now: History) -> Bool {
 
 spec fn confirms_no_less(was: History, now: History) -> Bool {
   if identical(now.confirmed, was.confirmed) { return true }
-  held = now.confirmed else return false
-  held.version > was.last_version
-    or (was.awaited.has(held.version)
-      and identical(held.settings, was.awaited[held.version].settings))
+  confirmed = now.confirmed else return false
+  confirmed.version > was.last_version
+    or (was.awaited.has(confirmed.version)
+      and identical(confirmed.settings, was.awaited[confirmed.version].settings))
 }
