@@ -139,13 +139,41 @@ pub spec fn is_no_more_than_needed(
   }
 }
 
+// The fields of a History.
+type Field =
+  | last_version
+  | confirmed
+  | awaited
+  | refusals
+  | doubted_version
+  | let_go_since
+  | strikes
+  | is_forgotten
+  | resent_version
+
+// Every field but these is just as it was.
+spec fn changes_only(was: History, now: History, fields: [Field]) -> Bool {
+  (fields.has(:last_version) or identical(now.last_version, was.last_version))
+    and (fields.has(:confirmed) or identical(now.confirmed, was.confirmed))
+    and (fields.has(:awaited) or identical(now.awaited, was.awaited))
+    and (fields.has(:refusals) or identical(now.refusals, was.refusals))
+    and (fields.has(:doubted_version) or identical(now.doubted_version, was.doubted_version))
+    and (fields.has(:let_go_since) or identical(now.let_go_since, was.let_go_since))
+    and (fields.has(:strikes) or identical(now.strikes, was.strikes))
+    and (fields.has(:is_forgotten) or identical(now.is_forgotten, was.is_forgotten))
+    and (fields.has(:resent_version) or identical(now.resent_version, was.resent_version))
+}
+
+// This fails if History gets a field that `changes_only` lacks.
+pub proof fn covers_every_field(was: History, now: History) {
+  claim if changes_only(was, now, []) { identical(now, was) }
+}
+
 // Sending confirms nothing, ends no doubt and drops no unanswered message. The message is on
-// record as the newest, and either was so already or has a number that was never used.
+// record as the newest, and either was so already or has a number that was never used. It may clear
+// refusals, and bring back a forgotten terminal.
 pub spec fn only_records(was: History, now: History, owed: Message?) -> Bool {
-  identical(now.confirmed, was.confirmed)
-    and identical(now.strikes, was.strikes)
-    and now.doubted_version == was.doubted_version
-    and now.resent_version == was.resent_version
+  changes_only(was, now, [:last_version, :awaited, :refusals, :is_forgotten])
     and every version: Int {
       if owed?.version == version {
         identical(now.awaited.get(version), owed)
@@ -170,11 +198,7 @@ pub spec fn lets_go(was: History, now: History) -> Bool {
 }
 
 pub spec fn drops_only_oldest_with_doubt(was: History, now: History) -> Bool {
-  now.last_version == was.last_version
-    and identical(now.confirmed, was.confirmed)
-    and identical(now.refusals, was.refusals)
-    and identical(now.strikes, was.strikes)
-    and now.resent_version == was.resent_version
+  changes_only(was, now, [:awaited, :doubted_version, :let_go_since])
     and now.doubted_version >= was.doubted_version
     and (now.doubted_version == was.doubted_version or is_dropped(was, now, now.doubted_version))
     and every version: Int {
@@ -299,13 +323,7 @@ pub spec fn strikes_only_what_was_rejected(
 }
 
 pub spec fn only_changes_strikes(was: History, now: History) -> Bool {
-  now.last_version == was.last_version
-    and now.doubted_version == was.doubted_version
-    and now.resent_version == was.resent_version
-    and identical(now.confirmed, was.confirmed)
-    and identical(now.awaited, was.awaited)
-    and identical(now.refusals, was.refusals)
-    and identical(now.let_go_since, was.let_go_since)
+  changes_only(was, now, [:strikes])
 }
 
 // Each bundle's strikes are as they were, or are cleared.
@@ -313,29 +331,20 @@ pub spec fn adds_no_strike(was: History, now: History) -> Bool {
   every bundle, strikes in now.strikes { identical(was.strikes.get(bundle), some(strikes)) }
 }
 
-// All that was sent so far is in doubt and has no bearing on holds, and nothing else has changed.
+// All that was sent so far is in doubt and has no bearing on holds.
 pub spec fn starts_over(was: History, now: History) -> Bool {
-  now.doubted_version == was.last_version
+  changes_only(was, now, [:doubted_version, :resent_version, :strikes])
+    and now.doubted_version == was.last_version
     and now.resent_version == was.last_version
     and now.strikes.is_empty()
-    and now.last_version == was.last_version
-    and identical(now.confirmed, was.confirmed)
-    and identical(now.awaited, was.awaited)
-    and identical(now.refusals, was.refusals)
-    and identical(now.let_go_since, was.let_go_since)
 }
 
 // No later message can have this version. If it wasn't on record, the terminal is in doubt.
 pub spec fn reserves(was: History, now: History, version: Int) -> Bool {
   if version <= was.last_version { return identical(now, was) }
-  now.last_version == version
+  changes_only(was, now, [:last_version, :doubted_version])
+    and now.last_version == version
     and now.doubted_version == version
-    and now.resent_version == was.resent_version
-    and identical(now.confirmed, was.confirmed)
-    and identical(now.awaited, was.awaited)
-    and identical(now.refusals, was.refusals)
-    and identical(now.strikes, was.strikes)
-    and identical(now.let_go_since, was.let_go_since)
 }
 
 // Nothing has moved backward, and each version that was in use still means what it did.
