@@ -18,6 +18,18 @@ pub data Fleet {
   terminals: Map<Text, Terminal>,
 }
 
+// All that settings.json says about one terminal's settings.
+pub data Request { desired: read Settings, groups: read Groups, hold_after: HoldAfter? }
+
+pub fn Fleet.request_for(self, terminal: Terminal) -> Request {
+  // The claims about a record call this too, so they wouldn't notice a slip here.
+  claim identical(result.desired, terminal.desired)
+    and identical(result.groups, @groups)
+    and result.hold_after == @hold_after
+
+  Request { desired: terminal.desired, groups: @groups, hold_after: @hold_after }
+}
+
 pub fn desired_settings(chain: Layer, store: Layer, terminal: Layer) -> Settings {
   // The most specific layer that mentions a setting decides it.
   claim every name: Text {

@@ -2,7 +2,7 @@
 import bytes { Bytes }
 import ./bundles { Bundle, agree_on }
 import ./changes { Changes }
-import ./fleet { HoldAfter }
+import ./fleet { Request }
 import ./rules
 import ./values { Groups, Settings }
 
@@ -126,42 +126,41 @@ pub fn History.waiting_since(self) -> Moment? {
   times.min()
 }
 
-// Here and below, `desired` is what settings.json asks, whatever is held.
-pub fn History.need(self, desired: Settings, groups: Groups, hold_after: HoldAfter?) -> Need {
-  claim (result is :nothing) == rules.is_up_to_date(self, desired)
+pub fn History.need(self, request: Request) -> Need {
+  claim (result is :nothing) == rules.is_up_to_date(self, request.desired)
 
-  if @holds(desired, groups, hold_after).is_empty() { return @need_to_reach(desired, groups) }
-  need = @need_to_reach(@target(desired, groups, hold_after), groups)
+  if @holds(request).is_empty() { return @need_to_reach(request.desired, request.groups) }
+  need = @need_to_reach(@target(request), request.groups)
   if need is :nothing { :held_back } else { need }
 }
 
 // Strikes that a run would clear hold nothing.
-pub fn History.holds(self, desired: Settings, groups: Groups, hold_after: HoldAfter?) -> Holds {
+pub fn History.holds(self, request: Request) -> Holds {
   claim every bundle: Bundle {
-    result.has(bundle) == rules.goal_for(self, desired, groups, hold_after).holds(bundle)
+    result.has(bundle) == rules.goal_for(self, request).holds(bundle)
   }
 
   // A terminal with a hold never counts as up to date.
-  claim result.is_empty() or not rules.is_up_to_date(self, desired)
+  claim result.is_empty() or not rules.is_up_to_date(self, request.desired)
 
-  enough = hold_after else return Map()
+  enough = request.hold_after else return Map()
   @strikes.filter((bundle, strikes) => {
-    strikes.reasons.size >= enough and strikes.stand(bundle, @fallback(), desired, groups)
+    strikes.reasons.size >= enough and strikes.stand(bundle, @fallback(), request)
   })
 }
 
 // What's desired, but with each held bundle as the fallback has it.
-fn History.target(self, desired: Settings, groups: Groups, hold_after: HoldAfter?) -> Settings {
-  claim rules.goal_for(self, desired, groups, hold_after).is_met_by(result)
+fn History.target(self, request: Request) -> Settings {
+  claim rules.goal_for(self, request).is_met_by(result)
 
-  var target = desired
-  held = @holds(desired, groups, hold_after)
+  var target: Settings = request.desired
+  held = @holds(request)
   for bundle, _ in held {
     invariant every name: Text {
       if any done: Bundle { held.has(done) and not _rest.has(done) and done.has(name) } {
         target.get(name) == @fallback().get(name)
       } else {
-        target.get(name) == desired.get(name)
+        target.get(name) == request.desired.get(name)
       }
     }
 
@@ -198,19 +197,13 @@ fn update_from(confirmed: Confirmed, target: Settings, groups: Groups) -> Update
 }
 
 // Returns the message that the terminal is owed, and records it as sent if it's a new one.
-pub fn History.prepare(
-  edit self,
-  desired: Settings,
-  groups: Groups,
-  hold_after: HoldAfter?,
-  now: Moment,
-) -> Message? {
-  claim rules.is_served(self, result, desired, groups, hold_after)
-  claim rules.is_no_more_than_needed(old self, result, desired, groups, hold_after)
+pub fn History.prepare(edit self, request: Request, now: Moment) -> Message? {
+  claim rules.is_served(self, result, request)
+  claim rules.is_no_more_than_needed(old self, result, request)
   claim rules.only_records(old self, self, result)
   claim not @is_forgotten
 
-  update: Update? = match @need(desired, groups, hold_after) {
+  update: Update? = match @need(request) {
     :nothing => {
       @refusals.clear()  // The vendor has withdrawn whatever was refused.
       return none
@@ -221,7 +214,7 @@ pub fn History.prepare(
     :replacement => none
   }
 
-  settings = @target(desired, groups, hold_after)
+  settings = @target(request)
   @is_forgotten = false
   @last_version += 1
   message = Message { version: @last_version, sent_at: now, settings, update }
@@ -321,13 +314,7 @@ fn History.note_refusal(edit self, version: Version, rejection: Rejection?) {
 
 // Gives the strikes for a rejection that's about to be acknowledged. One that won't count as a new
 // refusal gives none, and nor does one from before a `resend`.
-pub fn History.strike(
-  edit self,
-  version: Version,
-  rejection: Rejection,
-  desired: Settings,
-  groups: Groups,
-) {
+pub fn History.strike(edit self, version: Version, rejection: Rejection, request: Request) {
   claim @awaited.has(version) or identical(self, old self)
   claim rules.only_changes_strikes(old self, self)
   claim rules.strikes_only_what_was_rejected(old self, self, version, :rejected(rejection))
@@ -338,7 +325,7 @@ pub fn History.strike(
   for name in rejection.names {
     invariant rules.strikes_only_what_was_rejected(old self, self, version, :rejected(rejection))
 
-    if groups.get(name) is some(group) {
+    if request.groups.get(name) is some(group) {
       if not named_groups.add(group) { continue }
     } else if not @may_have(name) {
       // A terminal can make up any number of names. Each would get a copy of the reason, only for
@@ -346,9 +333,9 @@ pub fn History.strike(
       continue
     }
 
-    bundle = bundles.bundle_of(name, groups)
-    if agree_on(bundle, message.settings, desired) {
-      add_strike(edit @strikes, bundle, desired, version, rejection.reason)
+    bundle = bundles.bundle_of(name, request.groups)
+    if agree_on(bundle, message.settings, request.desired) {
+      add_strike(edit @strikes, bundle, request.desired, version, rejection.reason)
     }
   }
 }
@@ -376,25 +363,21 @@ fn add_strike(
 
 // Strikes stand while settings.json asks for just what was rejected, and the fallback has
 // something else.
-fn Strikes.stand(
-  self,
-  bundle: Bundle,
-  fallback: Settings,
-  desired: Settings,
-  groups: Groups,
-) -> Bool {
-  bundles.is_intact(bundle, groups)
-    and agree_on(bundle, @values, desired)
-    and not agree_on(bundle, fallback, desired)
+fn Strikes.stand(self, bundle: Bundle, fallback: Settings, request: Request) -> Bool {
+  bundles.is_intact(bundle, request.groups)
+    and agree_on(bundle, @values, request.desired)
+    and not agree_on(bundle, fallback, request.desired)
 }
 
 pub fn Strikes.latest_reason(self) -> Str {
   @reasons[@reasons.keys().max() else panic("there's a strike")]
 }
 
-pub fn History.clear_outdated_strikes(edit self, desired: Settings, groups: Groups) {
-  fallback = settings_after(@resent_version, @confirmed)
-  @strikes.retain((bundle, strikes) => strikes.stand(bundle, fallback, desired, groups))
+pub fn History.clear_outdated_strikes(edit self, request: Request) {
+  // They're moved out to be edited, since `fallback` reads self.
+  var kept = replace(edit @strikes, Map())
+  kept.retain((bundle, strikes) => strikes.stand(bundle, @fallback(), request))
+  @strikes = kept
 }
 
 pub fn History.clear_strikes(edit self) { @strikes.clear() }

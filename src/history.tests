@@ -6,7 +6,9 @@ fn settings_with(a: Int) -> Settings {
 
 // Prepares a message for the settings with this `a`, and describes it.
 fn History.offer(edit self, a: Int, groups: Groups = Groups()) -> Text {
-  message = @prepare(settings_with(a), groups, none, Moment.epoch()) else return "nothing"
+  desired = settings_with(a)
+  message =
+    @prepare(Request { desired, groups, hold_after: none }, Moment.epoch()) else return "nothing"
   update = message.update else return "{message.version} replaces all"
   "{message.version} changes {update.changes.keys().join(",")} from {update.base}"
 }
@@ -174,7 +176,9 @@ test "an answer to a message from before the doubt doesn't end it" {
 test "a forgotten terminal keeps only its last version, whatever it answers" {
   var history = settled()
   for a in 2..=7 { _ = history.offer(a) }
-  history.strike(7, Rejection { names: Set.of(["a"]), reason: "no" }, settings_with(7), Groups())
+  (desired, groups) = (settings_with(7), Groups())
+  rejection = Rejection { names: Set.of(["a"]), reason: "no" }
+  history.strike(7, rejection, Request { desired, groups, hold_after: 1 })
   history.acknowledge(7, rejecting_a())
   history.let_go()
   history.forget()

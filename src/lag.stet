@@ -36,7 +36,7 @@ pub fn laggards(fleet: Fleet, record: Record) -> List<Laggard> {
   var found = List<Laggard>()
   for id, terminal in fleet.terminals {
     history = record.history_of(id)
-    need = history.need(terminal.desired, fleet.groups, fleet.hold_after)
+    need = history.need(fleet.request_for(terminal))
     if need is not :nothing { found.push(Laggard { id, history, need }) }
   }
 
@@ -58,7 +58,7 @@ pub fn holds(fleet: Fleet, record: Record) -> Map<Text, Holds> {
   var found = Map<Text, Holds>()
   for id, terminal in fleet.terminals {
     history = record.histories.get(id) else continue
-    held = history.holds(terminal.desired, fleet.groups, fleet.hold_after)
+    held = history.holds(fleet.request_for(terminal))
     if not held.is_empty() { found[id] = held }
   }
 
@@ -67,8 +67,7 @@ pub fn holds(fleet: Fleet, record: Record) -> Map<Text, Holds> {
 
 spec fn is_held(fleet: Fleet, record: Record, id: Text, bundle: Bundle) -> Bool {
   terminal = fleet.terminals.get(id) else return false
-  rules.goal_for(record.history_of(id), terminal.desired, fleet.groups, fleet.hold_after)
-    .holds(bundle)
+  rules.goal_for(record.history_of(id), fleet.request_for(terminal)).holds(bundle)
 }
 
 // The most often rejected setting comes first.

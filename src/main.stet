@@ -403,7 +403,7 @@ fn status(dir: Folder) {
 }
 
 fn show(dir: Folder, id: Str) {
-  claim before History.need(history, _, _) {
+  claim before History.need(history, _) {
     last folder.load_record returned loaded and identical(history, loaded.history_of(id))
   }
 

@@ -112,83 +112,50 @@ pub fn Record.prepare(edit self, fleet: Fleet, now: Moment) -> Outbox {
 
   claim @serves(fleet, result)
   claim @awaits(result)
-  claim every id, _ in fleet.terminals { not @history_of(id).is_forgotten }
-  claim every id, terminal in fleet.terminals {
-    rules.is_no_more_than_needed(
-      (old self).history_of(id),
-      result.get(id),
-      terminal.desired,
-      fleet.groups,
-      fleet.hold_after,
-    )
-  }
-
   claim every id: Text {
-    rules.only_records((old self).history_of(id), @history_of(id), result.get(id))
-  }
-
-  claim every id: Text {
-    fleet.terminals.has(id) or identical(@histories.get(id), (old @histories).get(id))
+    if fleet.terminals.has(id) {
+      @has_prepared(id, fleet, result, old self)
+    } else {
+      @has_passed_over(id, result, old self)
+    }
   }
 
   var outbox = Outbox()
   for id, terminal in fleet.terminals {
-    invariant every known: Text {
-      identical(@confirmed_by(known), (old self).confirmed_by(known))
-    }
-
     invariant @awaits(outbox)
-    invariant every other, _ in fleet.terminals {
-      _rest.has(other) or not @history_of(other).is_forgotten
-    }
-
     invariant every other: Text {
       if fleet.terminals.has(other) and not _rest.has(other) {
-        desired = fleet.terminals[other].desired
-        rules.is_served(
-          @history_of(other),
-          outbox.get(other),
-          desired,
-          fleet.groups,
-          fleet.hold_after,
-        )
-          and rules.is_no_more_than_needed(
-            (old self).history_of(other),
-            outbox.get(other),
-            desired,
-            fleet.groups,
-            fleet.hold_after,
-          )
-          and rules.only_records(
-            (old self).history_of(other),
-            @history_of(other),
-            outbox.get(other),
-          )
+        @has_prepared(other, fleet, outbox, old self)
       } else {
-        not outbox.has(other) and identical(@histories.get(other), (old @histories).get(other))
+        @has_passed_over(other, outbox, old self)
       }
     }
 
     edit history = @histories.get_or_insert(id, History.new())
-    if history.prepare(terminal.desired, fleet.groups, fleet.hold_after, now) is some(message) {
-      outbox[id] = message
-    }
+    if history.prepare(fleet.request_for(terminal), now) is some(message) { outbox[id] = message }
   }
 
   outbox
+}
+
+spec fn Record.has_prepared(self, id: Text, fleet: Fleet, outbox: Outbox, earlier: Record) -> Bool {
+  terminal = fleet.terminals.get(id) else return false
+  request = fleet.request_for(terminal)
+  rules.is_served(@history_of(id), outbox.get(id), request)
+    and rules.is_no_more_than_needed(earlier.history_of(id), outbox.get(id), request)
+    and rules.only_records(earlier.history_of(id), @history_of(id), outbox.get(id))
+    and not @history_of(id).is_forgotten
+}
+
+spec fn Record.has_passed_over(self, id: Text, outbox: Outbox, earlier: Record) -> Bool {
+  not outbox.has(id) and identical(@histories.get(id), earlier.histories.get(id))
 }
 
 // Each terminal in the fleet has the right message in the outbox, or rightly none, and no other
 // has.
 pub spec fn Record.serves(self, fleet: Fleet, outbox: Outbox) -> Bool {
   (every id, _ in outbox { fleet.terminals.has(id) }) and every id, terminal in fleet.terminals {
-    rules.is_served(
-      @history_of(id),
-      outbox.get(id),
-      terminal.desired,
-      fleet.groups,
-      fleet.hold_after,
-    )
+    rules.is_served(@history_of(id), outbox.get(id), fleet.request_for(terminal))
   }
 }
 
@@ -259,7 +226,7 @@ pub fn Record.acknowledge(edit self, fleet: Fleet, ack: Acknowledgment) {
   if fleet.hold_after is not none
       and ack.answer is :rejected(rejection)
       and fleet.terminals.get(id) is some(terminal) {
-    history.strike(ack.version, rejection, terminal.desired, fleet.groups)
+    history.strike(ack.version, rejection, fleet.request_for(terminal))
   }
 
   prove history.awaited.has(ack.version) or identical(history, (old self).history_of(id))
@@ -323,7 +290,7 @@ pub fn Record.clear_outdated_strikes(edit self, fleet: Fleet) {
 
   for id, edit history in @histories {
     if fleet.hold_after is not none and fleet.terminals.get(id) is some(terminal) {
-      history.clear_outdated_strikes(terminal.desired, fleet.groups)
+      history.clear_outdated_strikes(fleet.request_for(terminal))
     } else {
       history.clear_strikes()
     }
@@ -336,8 +303,7 @@ pub fn Record.release(edit self, fleet: Fleet, id: Text, name: Text) -> Bool {
 
   edit history = @histories.get(id) else return false
   was_held = fleet.terminals.get(id) is some(terminal)
-    and history.holds(terminal.desired, fleet.groups, fleet.hold_after)
-      .any((bundle, _) => bundle.has(name))
+    and history.holds(fleet.request_for(terminal)).any((bundle, _) => bundle.has(name))
   history.clear_strikes_against(name)
   was_held
 }

@@ -131,13 +131,13 @@ pub fn terminal_details(id: Str, terminal: Terminal, fleet: Fleet, history: Hist
     ["Terminal", id],
     ["Store", store_text(terminal)],
     ["Confirmed", confirmed_text(history)],
-    ["State", state_text(history, history.need(terminal.desired, fleet.groups, fleet.hold_after))],
+    ["State", state_text(history, history.need(fleet.request_for(terminal)))],
   ]
   var sections = List<Text>()
   sections.push(unicode.format_table(summary, []))
   sections.push(settings_table(terminal.desired, history.confirmed_settings()))
   if history.waiting_since() is not none { sections.push(message_table(history)) }
-  held = history.holds(terminal.desired, fleet.groups, fleet.hold_after)
+  held = history.holds(fleet.request_for(terminal))
   if not held.is_empty() {
     sections.push(hold_table(Map.of_pairs([(id, held)]), whole => whole))
   }

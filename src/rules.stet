@@ -2,30 +2,21 @@
 // ones, so that no layer can undo what the one below it has proved. None of this is ever run.
 import ./bundles { Bundle, have_same_values, is_bundle }
 import ./changes { is_small, keeps_groups_whole, leads_to }
-import ./fleet { HoldAfter }
+import ./fleet { Request }
 import ./history { Answer, Confirmed, History, Message, Strikes }
-import ./values { Groups, Settings }
+import ./values { Settings }
 
 // What decides one terminal's target.
 pub spec data Goal {
-  desired: Settings,
-  groups: Groups,
-  hold_after: HoldAfter?,
+  request: Request,
   strikes: Map<Bundle, Strikes>,
   confirmed: Confirmed?,
   resent_version: Int,
 }
 
-pub spec fn goal_for(
-  history: History,
-  desired: Settings,
-  groups: Groups,
-  hold_after: HoldAfter?,
-) -> Goal {
+pub spec fn goal_for(history: History, request: Request) -> Goal {
   Goal {
-    desired,
-    groups,
-    hold_after,
+    request,
     strikes: history.strikes,
     confirmed: history.confirmed,
     resent_version: history.resent_version,
@@ -45,12 +36,12 @@ spec fn Goal.fallback(self) -> Settings {
 // A bundle is held while enough messages have a strike against just what settings.json asks for it,
 // unless the terminal has confirmed that.
 pub spec fn Goal.holds(self, bundle: Bundle) -> Bool {
-  @hold_after is some(enough)
+  @request.hold_after is some(enough)
     and @strikes.has(bundle)
     and @strikes[bundle].reasons.size >= enough
-    and is_bundle(bundle, @groups)
-    and have_same_values(bundle, @strikes[bundle].values, @desired)
-    and not have_same_values(bundle, @fallback(), @desired)
+    and is_bundle(bundle, @request.groups)
+    and have_same_values(bundle, @strikes[bundle].values, @request.desired)
+    and not have_same_values(bundle, @fallback(), @request.desired)
 }
 
 pub spec fn Goal.holds_setting(self, name: Text) -> Bool {
@@ -59,7 +50,8 @@ pub spec fn Goal.holds_setting(self, name: Text) -> Bool {
 
 // A hold never splits a group.
 pub proof fn holds_groups_whole(goal: Goal, name: Text, other: Text) {
-  require goal.groups.has(name) and goal.groups.get(other) == goal.groups.get(name)
+  require goal.request.groups.has(name)
+    and goal.request.groups.get(other) == goal.request.groups.get(name)
   claim if goal.holds_setting(name) { goal.holds_setting(other) }
 }
 
@@ -69,21 +61,14 @@ pub spec fn Goal.is_met_by(self, settings: Settings) -> Bool {
     if @holds_setting(name) {
       settings.get(name) == @fallback().get(name)
     } else {
-      settings.get(name) == @desired.get(name)
+      settings.get(name) == @request.desired.get(name)
     }
   }
 }
 
 // `owed` is the right message for a terminal with this history, or it's right that there is none.
-pub spec fn is_served(
-  history: History,
-  owed: Message?,
-  desired: Settings,
-  groups: Groups,
-  hold_after: HoldAfter?,
-) -> Bool {
-  gives_target(owed, goal_for(history, desired, groups, hold_after))
-    and assumes_only_what_is_known(history, owed)
+pub spec fn is_served(history: History, owed: Message?, request: Request) -> Bool {
+  gives_target(owed, goal_for(history, request)) and assumes_only_what_is_known(history, owed)
 }
 
 // A terminal gets nothing only if it has confirmed its target. An update starts from what was
@@ -95,8 +80,8 @@ spec fn gives_target(owed: Message?, goal: Goal) -> Bool {
     and goal.confirmed is some(start)
     and update.base == start.version
     and leads_to(start.settings, update.changes, message.settings)
-    and keeps_groups_whole(start.settings, update.changes, message.settings, goal.groups)
-    and is_small(start.settings, update.changes, message.settings, goal.groups)
+    and keeps_groups_whole(start.settings, update.changes, message.settings, goal.request.groups)
+    and is_small(start.settings, update.changes, message.settings, goal.request.groups)
 }
 
 // A terminal gets less than a replacement only if it can't be at any version but the confirmed one,
@@ -122,17 +107,11 @@ pub spec fn is_up_to_date(history: History, desired: Settings) -> Bool {
 }
 
 // A terminal whose condition was known is never sent more than it needs.
-pub spec fn is_no_more_than_needed(
-  was: History,
-  owed: Message?,
-  desired: Settings,
-  groups: Groups,
-  hold_after: HoldAfter?,
-) -> Bool {
+pub spec fn is_no_more_than_needed(was: History, owed: Message?, request: Request) -> Bool {
   if was.confirmed is some(confirmed)
       and confirmed.version > was.doubted_version
       and was.awaited.is_empty() {
-    goal = goal_for(was, desired, groups, hold_after)
+    goal = goal_for(was, request)
     if goal.is_met_by(confirmed.settings) { owed is none } else { owed?.update is not none }
   } else {
     true
