@@ -2,7 +2,7 @@
 import file_details
 import sim
 import server/scenarios { read_file_bytes, run_command, start_command, write_file }
-import ./helpers { Setup, answer }
+import ./helpers { Setup, answer, error_result }
 import ./main
 
 const file_names: List<Text> = ["settings.json", "record.bin", "outbox.jsonl"]
@@ -137,5 +137,26 @@ test "the folder's files may be links to others inside it" with scenarios {
     io.remove("east/outbox.jsonl")
     expect run_command("--dir current run").exit_code == 0
     expect io.exists("east/kept/record.bin")
+  })
+}
+
+test "a file of the folder can't be a link to one outside it" with scenarios {
+  with_two_fleets(() => {
+    west = files_in("west")
+    name = each(file_names)
+    file_details.make_symlink_below(io.Folder.open_to_edit("."), "east/next", "../west/{name}")
+    io.rename("east/next", "east/{name}")
+    expect run_command("--dir east run") == error_result("east/{name}: access is denied")
+    expect files_in("west") == west
+  })
+}
+
+test "a missing folder is named by a command that edits, and its settings by one that reads"
+    with scenarios {
+  with_two_fleets(() => {
+    command = each(Command.all)
+    blamed = if command is :status | :show { "north/settings.json" } else { "north/" }
+    expect run_command("--dir north {command.arguments}")
+      == error_result("{blamed}: no such file or folder")
   })
 }
