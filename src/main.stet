@@ -245,11 +245,7 @@ fn read_acknowledgments(
     invariant record.adds_no_message_to(old record)
     invariant strikes_only_by_rejection(old record, record)
 
-    {
-      ack = wire.parse_acknowledgment(line)
-      if is_recovering { record.admit(ack.terminal) }
-      record.acknowledge(fleet, ack)
-    } catch failure {
+    record.acknowledge(fleet, wire.parse_acknowledgment(line), is_recovering) catch failure {
       why: Text = match failure {
         json.Error(e) => e.public_message()
         Stray(stray) => stray.explanation
@@ -320,8 +316,7 @@ fn resend(dir: Folder, ids: [Text], is_recovering: Bool) {
   fleet = folder.load_fleet(dir)
   var record = folder.load_record(dir)
   for id in ids {
-    if not (is_recovering or record.knows(fleet, id)) { fail NoSuchTerminal { id } }
-    if is_recovering { record.admit(id) }
+    if not record.admit(fleet, id, :resend, is_recovering) { fail NoSuchTerminal { id } }
     record.resend(id)
   }
 
@@ -347,7 +342,7 @@ fn retry(dir: Folder, name: Text, ids: [Text], is_recovering: Bool) {
   if not fleet.names.has(name) { fail NoSuchSetting { name } }
   var record = folder.load_record(dir)
   for id in ids {
-    if not (is_recovering or record.knows(fleet, id)) { fail NoSuchTerminal { id } }
+    if not record.admit(fleet, id, :retry, is_recovering) { fail NoSuchTerminal { id } }
   }
 
   chosen: List<Text> = if ids.is_empty() { record.histories.keys() } else { copy ids }
@@ -384,8 +379,7 @@ fn forget(dir: Folder, ids: [Text], is_recovering: Bool) {
   var forgotten = 0
   for id in ids {
     if fleet.terminals.has(id) { fail NotRetired { id } }
-    if is_recovering { record.admit(id) }
-    if not record.histories.has(id) { fail NeverOnRecord { id } }
+    if not record.admit(fleet, id, :forget, is_recovering) { fail NeverOnRecord { id } }
     if record.forget(id) { forgotten += 1 }
   }
 

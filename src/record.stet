@@ -30,6 +30,15 @@ pub table Stray    | explanation: Str {
   absurd_version   | "the version is far beyond any that was sent"
 }
 
+// What a terminal's id is given for. A forgotten terminal's answers are taken, since they show
+// which versions are in use. `retry` has nothing to note about a terminal that the record lacks.
+pub table Purpose | takes_forgotten: Bool | needs_history: Bool {
+  answer          | true                  | true
+  resend          | false                 | true
+  retry           | false                 | false
+  forget          | true                  | true
+}
+
 // A version that we never sent is skipped over, so a garbled one could use up all the numbers.
 const max_version_leap = 1_000_000
 
@@ -39,11 +48,6 @@ const max_recovered_leap = max_version_leap * max_version_leap
 pub fn Record.new() -> Record { Record {} }
 
 pub fn Record.history_of(self, id: Str) -> History { @histories.get(id) else History.new() }
-
-// Whether the terminal is in the fleet, or is on record and not forgotten.
-pub fn Record.knows(self, fleet: Fleet, id: Str) -> Bool {
-  fleet.terminals.has(id) or (@histories.get(id) is some(history) and not history.is_forgotten)
-}
 
 // No terminal's history is dropped or moves backward, and no version is used again.
 pub spec fn Record.grew_from(self, earlier: Record) -> Bool {
@@ -184,7 +188,37 @@ spec fn Record.confirmed_by(self, id: Text) -> Confirmed? {
   if @histories.has(id) { @histories[id].confirmed } else { none }
 }
 
-pub fn Record.acknowledge(edit self, fleet: Fleet, ack: Acknowledgment) {
+// Returns whether a command may go on with this id. It usually has to be in the fleet or on record.
+// But a restored or fresh record may lack any terminal, so a recovery takes every id, and puts it
+// on record if it needs a history.
+pub fn Record.admit(
+  edit self,
+  fleet: Fleet,
+  id: Text,
+  purpose: Purpose,
+  is_recovering: Bool,
+) -> Bool {
+  claim if is_recovering and purpose.needs_history { @histories.has(id) }
+  claim every other: Text { identical(@history_of(other), (old self).history_of(other)) }
+
+  if is_recovering {
+    if purpose.needs_history and not @histories.has(id) { @histories[id] = History.new() }
+    return true
+  }
+
+  if @histories.get(id) is some(history) and (purpose.takes_forgotten or not history.is_forgotten) {
+    return true
+  }
+
+  fleet.terminals.has(id)
+}
+
+pub fn Record.acknowledge(
+  edit self,
+  fleet: Fleet,
+  ack: Acknowledgment,
+  is_recovering: Bool = false,
+) {
   // One terminal's answer says nothing about another.
   claim every id: Text {
     id == ack.terminal or identical(@histories.get(id), (old @histories).get(id))
@@ -195,12 +229,12 @@ pub fn Record.acknowledge(edit self, fleet: Fleet, ack: Acknowledgment) {
     or (ack.answer is :applied and @confirmed_by(ack.terminal)?.version == ack.version)
 
   // The answer of any terminal that's known is taken in, even while it's out of the fleet.
-  claim fails Stray.unknown_terminal
-    == not ((old @histories).has(ack.terminal) or fleet.terminals.has(ack.terminal))
+  spec is_known = (old @histories).has(ack.terminal) or fleet.terminals.has(ack.terminal)
+  claim fails Stray.unknown_terminal == not (is_known or is_recovering)
 
   // The limit is written out, so that a slip in the code's constant can't move it.
   claim succeeds
-    == (((old @histories).has(ack.terminal) or fleet.terminals.has(ack.terminal))
+    == ((is_known or is_recovering)
       and ack.version <= (old self).history_of(ack.terminal).last_version + 1_000_000)
 
   claim if succeeds {
@@ -218,9 +252,8 @@ pub fn Record.acknowledge(edit self, fleet: Fleet, ack: Acknowledgment) {
     ack.answer,
   )
 
-  // A forgotten terminal's answers are taken in too, since they show which versions are in use.
   id = ack.terminal
-  if not (@histories.has(id) or fleet.terminals.has(id)) { fail Stray.unknown_terminal }
+  if not @admit(fleet, id, :answer, is_recovering) { fail Stray.unknown_terminal }
   edit history = @histories.get_or_insert(id, History.new())
   if ack.version - history.last_version > max_version_leap { fail Stray.absurd_version }
   if fleet.hold_after is not none
@@ -231,14 +264,6 @@ pub fn Record.acknowledge(edit self, fleet: Fleet, ack: Acknowledgment) {
 
   prove history.awaited.has(ack.version) or identical(history, (old self).history_of(id))
   history.acknowledge(ack.version, ack.answer)
-}
-
-// Puts a terminal on record if it isn't, as when it's newer than a backup that has been restored.
-pub fn Record.admit(edit self, id: Text) {
-  claim @histories.has(id)
-  claim every other: Text { identical(@history_of(other), (old self).history_of(other)) }
-
-  if not @histories.has(id) { @histories[id] = History.new() }
 }
 
 // Keeps the offer's version from being used again, even if its terminal has left the fleet.

@@ -4,7 +4,7 @@ import json
 import server/scenarios { CommandResult, read_file_bytes, remove_file, run_command, write_file }
 import ./helpers {
   Offered, Setup, answer, edit_settings, error_result, layer, offers, outbox_text, output_of,
-  replacement, run_with, saved_bytes, settle, update, with_change_sent, with_example,
+  replacement, run_with, saved_bytes, saved_record, settle, update, with_change_sent, with_example,
 }
 import ./main
 
@@ -180,6 +180,14 @@ test "a recovery forgets no terminal in settings.json, and ends with its command
     expect run_command(each("resend U", "retry a U", "forget U")).exit_code == 2
     expect run_command("run -", input: answer(1, "applied", "U")).stderr
       == "owed: -:1: skipped: there's no such terminal\n"
+  })
+}
+
+test "in a recovery, resend puts an unknown id on record, and retry doesn't" with scenarios {
+  with_change_sent((edit setup) => {
+    setup.command("--recovering resend U")
+    setup.command("--recovering retry a V")
+    expect saved_record().histories.keys() == ["T", "U"]
   })
 }
 
