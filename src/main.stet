@@ -1,5 +1,10 @@
 // The command line. Each command loads its files through folder.stet, and leaves every decision to
 // modules that use no ports.
+//
+// The claims about the whole program come last. `run`, `resend` and `retry` repeat those about what
+// is saved, so that each command is proved by itself, which is much quicker.
+part save_rules
+
 import cli
 import io
 import json
@@ -38,163 +43,41 @@ data NoSuchSetting { name: Text }
 data NotRetired { id: Text }
 data NeverOnRecord { id: Text }
 
-// The claims below cover all that's written, since nothing else writes a file.
-claim never uses files except [
-  files.read,
-  folder.open_to_edit,
-  folder.save_record,
-  folder.save_outbox,
-]
-
-// Whatever a command other than `forget` saves grew from the record that it loaded. Each command
-// repeats this, which keeps the proof short.
-claim before folder.save_record(_, saved) {
-  last folder.load_record returned loaded
-    and (saved.grew_from(loaded) or forgets_as_asked(loaded, saved))
-}
-
-// Only `forget` forgets a terminal, and nothing brings one back while it's out of the settings.
-claim before folder.save_record(_, saved) {
-  last folder.load_fleet returned fleet
-    and last folder.load_record returned loaded
-    and (saved.at_most_brings_back(fleet, loaded) or forgets_as_asked(loaded, saved))
-}
-
-spec fn forgets_as_asked(was: Record, now: Record) -> Bool {
-  any cli.read<Options> returned options {
-    options.command is :forget(ids) and now.forgets_just(ids, was)
-  }
-}
-
-// An outbox with no record stops every command but a run that's told to recover.
-claim before folder.load_record(_, may_start_afresh) {
-  not may_start_afresh
-    or any cli.read<Options> returned options { options.recovering and options.command is :run(_) }
-}
-
-// Whatever code lies between loading and saving, it takes an answer to confirm a message, and an
-// answer or a doubt to drop one.
-claim before folder.save_record(_, saved) {
-  last folder.load_record returned loaded and is_explained_by_answers(loaded, saved)
-}
-
-spec fn is_explained_by_answers(was: Record, now: Record) -> Bool {
-  confirms_only_by_answer(was, now) and drops_only_by_answer_or_doubt(was, now)
-}
-
-spec fn confirms_only_by_answer(was: Record, now: Record) -> Bool {
-  every id: Text {
-    version = now.history_of(id).confirmed_version()
-    version == was.history_of(id).confirmed_version()
-      or was_applied(id, version)
-      or (version == 0 and now.history_of(id).is_forgotten)
-  }
-}
-
-spec fn drops_only_by_answer_or_doubt(was: Record, now: Record) -> Bool {
-  every id: Text, version: Int {
-    history = now.history_of(id)
-    if was.history_of(id).awaited.has(version) and not history.awaited.has(version) {
-      was_refused(id, version)
-        or version <= history.confirmed_version()
-        or version <= history.doubted_version
+fn main() -> u8 {
+  options = cli.read<Options>("owed") catch e { return cli.report(e) }
+  path: Path = if options.dir is some(named) { named.path() } else { "." }
+  {
+    match options.command {
+      :run(ack_files) => return run(folder.open_to_edit(path), ack_files, options.recovering)
+      :status => status(folder.open_to_read(path))
+      :resend(ids) => resend(folder.open_to_edit(path), ids, options.recovering)
+      :retry(name, ids) => retry(folder.open_to_edit(path), name, ids, options.recovering)
+      :forget(ids) => forget(folder.open_to_edit(path), ids, options.recovering)
+      :show(id) => show(folder.open_to_read(path), id)
+    }
+  } catch failure {
+    return match failure {
+      io.Error(e) => report_error(e.unquoted())
+      folder.BadFile(e) => report_error(e.message)
+      NoSuchTerminal(e) => report_error("settings.json has no terminal {e.id}")
+      NoSuchSetting(e) => report_error("settings.json has no setting {e.name}")
+      NotRetired(e) => report_error("settings.json still has terminal {e.id}")
+      NeverOnRecord(e) => report_error("record.bin has no terminal {e.id}")
     }
   }
+
+  0
 }
 
-spec fn was_applied(id: Text, version: Int) -> Bool {
-  any wire.parse_acknowledgment(_) returned ack {
-    ack.terminal == id and ack.version == version and ack.answer is :applied
-  }
-}
+fn error_line(message: Str) -> LogLine { "owed: {system.unquoted_line(message)}" }
 
-spec fn was_refused(id: Text, version: Int) -> Bool {
-  any wire.parse_acknowledgment(_) returned ack {
-    ack.terminal == id and ack.version == version and ack.answer is not :applied
-  }
-}
-
-// Whatever code lies between loading and saving, a strike takes that terminal's rejection of a
-// message with those very values.
-claim before folder.save_record(_, saved) {
-  last folder.load_record returned loaded and strikes_only_by_rejection(loaded, saved)
-}
-
-spec fn strikes_only_by_rejection(was: Record, now: Record) -> Bool {
-  every id: Text, bundle: Bundle, version: Int {
-    if rules.is_newly_struck(was.history_of(id), now.history_of(id), bundle, version) {
-      rules.had_struck_values(was.history_of(id), now.history_of(id), bundle, version)
-        and was_rejected(id, version, bundle)
-    }
-  }
-}
-
-spec fn was_rejected(id: Text, version: Int, bundle: Bundle) -> Bool {
-  any wire.parse_acknowledgment(_) returned ack {
-    ack.terminal == id and ack.version == version and rules.objects_to(ack.answer, bundle)
-  }
-}
-
-// The record takes in no answer but one that was just read, so sending can't confirm anything.
-claim before Record.acknowledge(_, _, ack) {
-  last wire.parse_acknowledgment returned parsed and identical(parsed, ack)
-}
-
-claim before wire.parse_acknowledgment(line) {
-  last folder.Lines.next returned some((_, read_line)) and line == read_line
-}
-
-// Messages are numbered only after every version that's in use has been heard of. Otherwise an old
-// answer could confirm a message that hasn't gone out.
-claim before Record.acknowledge(_, _, _) { Record.prepare never called }
-claim before Record.prepare(_, _, _) { read_outbox returned _ }
-
-// No message goes out before it's on record. If a run stops in between, the next writes the outbox.
-claim before folder.save_outbox(_, outbox) {
-  last Record.prepare returned prepared and identical(prepared, outbox)
-}
-
-claim before folder.save_outbox(_, outbox) {
-  last folder.save_record(_, saved) returned _ and saved.awaits(outbox)
-}
-
-// The outbox is right for the settings that were read, going by the record that was saved.
-claim before folder.save_outbox(_, outbox) {
-  last folder.load_fleet returned fleet
-    and last folder.save_record(_, saved) returned _
-    and saved.serves(fleet, outbox)
-}
-
-// A run vouches for no terminal that it found missing from the settings.
-claim before folder.save_outbox(_, _) {
-  last folder.load_fleet returned fleet
-    and last folder.save_record(_, saved) returned _
-    and saved.doubts_all_outside(fleet)
-}
-
-// However many changes a terminal misses, a run leaves few of its messages on record.
-claim before folder.save_outbox(_, _) {
-  last folder.save_record(_, saved) returned _ and saved.awaits_few()
-}
+fn report_error(message: Str) -> u8 { io.report(2, error_line(message)) }
 
 fn run(dir: Folder, ack_files: [cli.FileOrDash], is_recovering: Bool) -> u8 {
   claim if succeeds { folder.save_outbox returned _ }
-  claim before folder.save_record(_, saved) {
-    last folder.load_record returned loaded and saved.grew_from(loaded)
-  }
-
+  claim before folder.save_record(_, saved) { builds_on_loaded(saved) }
   claim before folder.save_record(_, saved) {
     last folder.load_record returned loaded and is_explained_by_answers(loaded, saved)
-  }
-
-  claim before folder.save_record(_, saved) {
-    last folder.load_record returned loaded and strikes_only_by_rejection(loaded, saved)
-  }
-
-  claim before folder.save_record(_, saved) {
-    last folder.load_fleet returned read_fleet
-      and last folder.load_record returned loaded
-      and saved.at_most_brings_back(read_fleet, loaded)
   }
 
   fleet = folder.load_fleet(dir)
@@ -202,11 +85,7 @@ fn run(dir: Folder, ack_files: [cli.FileOrDash], is_recovering: Bool) -> u8 {
   spec loaded = record
   var skipped = 0
   for file in ack_files {
-    invariant record.grew_from(loaded)
-    invariant is_explained_by_answers(loaded, record)
-    invariant record.adds_no_message_to(loaded)
-    invariant record.forgets_same_terminals_as(loaded)
-    invariant strikes_only_by_rejection(loaded, record)
+    invariant only_takes_answers(loaded, record)
 
     skipped += read_acknowledgments(edit record, fleet, file, is_recovering)
   }
@@ -215,6 +94,7 @@ fn run(dir: Folder, ack_files: [cli.FileOrDash], is_recovering: Bool) -> u8 {
   skipped += read_outbox(edit record, dir, is_recovering)
   record.clear_outdated_strikes(fleet)
   record.doubt_missing(fleet)
+  prove record.grew_from(loaded)
   outbox = record.prepare(fleet, Clock.now())
   prove record.grew_from(loaded)  // This keeps the proof short.
   prove record.settles_nothing_of(answered)
@@ -226,34 +106,22 @@ fn run(dir: Folder, ack_files: [cli.FileOrDash], is_recovering: Bool) -> u8 {
   if skipped > 0 { 1 } else { 0 }
 }
 
-// Returns how many lines it skipped. One terminal's bad line mustn't hold up the whole fleet.
+// Returns how many lines it skipped.
 fn read_acknowledgments(
   edit record: Record,
   fleet: Fleet,
   file: cli.FileOrDash,
   is_recovering: Bool,
 ) -> Int {
-  claim record.grew_from(old record)
-  claim is_explained_by_answers(old record, record)
-  claim record.adds_no_message_to(old record)
-  claim record.forgets_same_terminals_as(old record)
-  claim strikes_only_by_rejection(old record, record)
+  claim only_takes_answers(old record, record)
 
   var skipped = 0
   for (number, line) in folder.lines(file.path()) {
-    invariant is_explained_by_answers(old record, record)
-    invariant record.adds_no_message_to(old record)
-    invariant strikes_only_by_rejection(old record, record)
+    invariant only_takes_answers(old record, record)
 
-    record.acknowledge(fleet, wire.parse_acknowledgment(line), is_recovering) catch failure {
-      why: Text = match failure {
-        json.Error(e) => e.public_message()
-        Stray(stray) => stray.explanation
-      }
-
-      warn_of_skipped_line(file.text(), number, why)
-      skipped += 1
-    }
+    take_or_skip(file.text(), number, edit skipped, () => {
+      record.acknowledge(fleet, wire.parse_acknowledgment(line), is_recovering)
+    })
   }
 
   skipped
@@ -271,40 +139,45 @@ fn read_outbox(edit record: Record, dir: Folder, is_recovering: Bool) -> Int {
   folder.each_outbox_line(dir, (number, line) => {
     invariant record.grew_from(old record)
 
-    record.reserve(wire.parse_offer(line), is_recovering) catch failure {
-      why: Text = match failure {
-        json.Error(e) => e.public_message()
-        Stray(stray) => stray.explanation
-      }
-
-      warn_of_skipped_line("outbox.jsonl", number, why)
-      skipped += 1
-    }
+    take_or_skip("outbox.jsonl", number, edit skipped, () => {
+      record.reserve(wire.parse_offer(line), is_recovering)
+    })
   })
 
   skipped
 }
 
-fn warn_of_skipped_line(file: Str, number: Int, why: Str) {
-  Log.line(error_line("{file}:{number}: skipped: {why}"))
+// Warns of a line that can't be taken in, and counts it. One terminal's bad line mustn't hold up
+// the whole fleet.
+inline fn take_or_skip(
+  file: Str,
+  number: Int,
+  edit skipped: Int,
+  take_in: fn() fails json.Error | Stray,
+) {
+  take_in() catch failure {
+    why: Text = match failure {
+      json.Error(e) => e.public_message()
+      Stray(stray) => stray.explanation
+    }
+
+    Log.line(error_line("{file}:{number}: skipped: {why}"))
+    skipped += 1
+  }
 }
 
 fn resend(dir: Folder, ids: [Text], is_recovering: Bool) {
-  // It saves a record that doubts all that these terminals were sent, and keeps all of that out of
-  // their holds.
   claim if succeeds { folder.save_record returned _ }
-  claim before folder.save_record(_, saved) {
-    last folder.load_record returned loaded and saved.grew_from(loaded)
-  }
+  claim before folder.save_record(_, saved) { builds_on_loaded(saved) }
 
+  // It confirms, drops and strikes nothing.
   claim before folder.save_record(_, saved) {
-    last folder.load_fleet returned read_fleet
-      and last folder.load_record returned loaded
-      and saved.at_most_brings_back(read_fleet, loaded)
+    last folder.load_record returned loaded
       and saved.settles_nothing_of(loaded)
       and saved.adds_no_strike_to(loaded)
   }
 
+  // It doubts all that these terminals were sent, and keeps all of that out of their holds.
   claim before folder.save_record(_, saved) {
     every id in ids {
       saved.history_of(id).doubted_version == saved.history_of(id).last_version
@@ -326,9 +199,7 @@ fn resend(dir: Folder, ids: [Text], is_recovering: Bool) {
 
 fn retry(dir: Folder, name: Text, ids: [Text], is_recovering: Bool) {
   claim if succeeds { folder.save_record returned _ }
-  claim before folder.save_record(_, saved) {
-    last folder.load_record returned loaded and saved.grew_from(loaded)
-  }
+  claim before folder.save_record(_, saved) { builds_on_loaded(saved) }
 
   // It causes no doubt, and leaves the outbox alone.
   claim folder.save_outbox never called
@@ -407,32 +278,76 @@ fn show(dir: Folder, id: Str) {
   io.write_stdout(reports.terminal_details(id, terminal, fleet, history))
 }
 
-fn error_line(message: Str) -> LogLine { "owed: {system.unquoted_line(message)}" }
+// ---- Claims about the whole program
 
-fn report_error(message: Str) -> u8 { io.report(2, error_line(message)) }
+// They cover all that's written, since nothing else writes a file.
+claim never uses files except [
+  files.read,
+  folder.open_to_edit,
+  folder.save_record,
+  folder.save_outbox,
+]
 
-fn main() -> u8 {
-  options = cli.read<Options>("owed") catch e { return cli.report(e) }
-  path: Path = if options.dir is some(named) { named.path() } else { "." }
-  {
-    match options.command {
-      :run(ack_files) => return run(folder.open_to_edit(path), ack_files, options.recovering)
-      :status => status(folder.open_to_read(path))
-      :resend(ids) => resend(folder.open_to_edit(path), ids, options.recovering)
-      :retry(name, ids) => retry(folder.open_to_edit(path), name, ids, options.recovering)
-      :forget(ids) => forget(folder.open_to_edit(path), ids, options.recovering)
-      :show(id) => show(folder.open_to_read(path), id)
-    }
-  } catch failure {
-    return match failure {
-      io.Error(e) => report_error(e.unquoted())
-      folder.BadFile(e) => report_error(e.message)
-      NoSuchTerminal(e) => report_error("settings.json has no terminal {e.id}")
-      NoSuchSetting(e) => report_error("settings.json has no setting {e.name}")
-      NotRetired(e) => report_error("settings.json still has terminal {e.id}")
-      NeverOnRecord(e) => report_error("record.bin has no terminal {e.id}")
-    }
-  }
+// ---- Loading
 
-  0
+// An outbox with no record stops every command but a run that's told to recover.
+claim before folder.load_record(_, may_start_afresh) {
+  not may_start_afresh
+    or any cli.read<Options> returned options { options.recovering and options.command is :run(_) }
+}
+
+// ---- Taking in answers
+
+// The record takes in no answer but one that was just read, so sending can't confirm anything.
+claim before Record.acknowledge(_, _, ack) {
+  last wire.parse_acknowledgment returned parsed and identical(parsed, ack)
+}
+
+claim before wire.parse_acknowledgment(line) {
+  last folder.Lines.next returned some((_, read_line)) and line == read_line
+}
+
+// Messages are numbered only after every version that's in use has been heard of. Otherwise an old
+// answer could confirm a message that hasn't gone out.
+claim before Record.acknowledge { Record.prepare never called }
+claim before Record.prepare { read_outbox returned _ }
+
+// ---- Saving the record, whatever code has run since it was loaded
+
+// Every command but `forget` only builds on the record.
+claim before folder.save_record(_, saved) { builds_on_loaded(saved) or forgets_as_asked(saved) }
+
+// Whatever is confirmed, dropped or struck, the answers that were read account for it.
+claim before folder.save_record(_, saved) {
+  last folder.load_record returned loaded and is_explained_by_answers(loaded, saved)
+}
+
+// ---- Writing the outbox
+
+// No message goes out before it's on record. If a run stops in between, the next writes the outbox.
+claim before folder.save_outbox(_, outbox) {
+  last Record.prepare returned prepared and identical(prepared, outbox)
+}
+
+claim before folder.save_outbox(_, outbox) {
+  last folder.save_record(_, saved) returned _ and saved.awaits(outbox)
+}
+
+// The outbox is right for the settings that were read, going by the record that was saved.
+claim before folder.save_outbox(_, outbox) {
+  last folder.load_fleet returned fleet
+    and last folder.save_record(_, saved) returned _
+    and saved.serves(fleet, outbox)
+}
+
+// A run vouches for no terminal that it found missing from the settings.
+claim before folder.save_outbox(_, _) {
+  last folder.load_fleet returned fleet
+    and last folder.save_record(_, saved) returned _
+    and saved.doubts_all_outside(fleet)
+}
+
+// However many changes a terminal misses, a run leaves few of its messages on record.
+claim before folder.save_outbox(_, _) {
+  last folder.save_record(_, saved) returned _ and saved.awaits_few()
 }
