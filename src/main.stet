@@ -2,7 +2,7 @@
 // modules that use no ports.
 //
 // The claims about the whole program come last. `run`, `resend` and `retry` repeat those about what
-// is saved, so that each command is proved by itself, which is much quicker.
+// is saved, so that each command is proved by itself, which keeps the proof short.
 part save_rules
 
 import cli
@@ -316,6 +316,15 @@ claim before Record.prepare { read_outbox returned _ }
 
 // Every command but `forget` only builds on the record.
 claim before folder.save_record(_, saved) { builds_on_loaded(saved) or forgets_as_asked(saved) }
+
+// Without `--recovering` on the command line, each terminal given to `forget` was on record.
+claim before folder.save_record(_, _) {
+  last cli.read<Options> returned options
+    and last folder.load_record returned loaded
+    and if options.command is :forget(ids) and not options.recovering {
+      every id in ids { loaded.histories.has(id) }
+    }
+}
 
 // Whatever is confirmed, dropped or struck, the answers that were read account for it.
 claim before folder.save_record(_, saved) {
