@@ -119,7 +119,7 @@ pub spec fn is_no_more_than_needed(was: History, owed: Message?, request: Reques
 }
 
 // The fields of a History.
-type Field =
+spec type Field =
   | last_version
   | confirmed
   | awaited
