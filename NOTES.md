@@ -29,7 +29,7 @@ None.
     a terminal that was out of settings.json.
 18. After `resend`, no hold uses a rejection of, or confirmed values from, a message sent before it.
 
-The owner accepts two limits on these, which README.md gives under "Two limits".
+The owner accepts the exceptions that README.md gives under "Limits".
 
 ## Other rules that a user would notice
 - A terminal's condition is known if it has confirmed a version, has refused every message since, and

@@ -1,22 +1,54 @@
 # owed
 
-Prepares small settings updates for payment terminals that connect irregularly, and tracks what each
-was sent and what it has confirmed. A terminal whose condition is known gets just what has changed,
-and any other gets a complete replacement. Delivering the messages is another program's job.
+`owed` is for a vendor whose payment terminals connect only now and then. You write down the receipt text, tipping
+options and other settings that each chain, store and terminal should have. `owed` works out the message that each
+terminal is still owed, and keeps track of what each has confirmed. A terminal whose condition is known gets just what
+has changed, and any other gets a complete replacement. Support staff can see which terminals lag, and which settings
+they keep rejecting. Delivering the messages and collecting the answers is another program's job.
 
 ## Try it
+
+Build the program, and make a folder with the example's settings, which have three terminals.
 
     stet build && cp tmp/main tmp/owed && PATH=$PWD/tmp:$PATH
     mkdir tmp/demo && cp example/settings.json tmp/demo && cd tmp/demo
 
-    owed run                # three replacements go in outbox.jsonl
-    echo '{"terminal":"T1","version":1,"result":"applied"}' >> acks.jsonl
-    sed -i.bak 's/10, 15, 20/15, 20, 150/' settings.json
-    owed run acks.jsonl     # T1 has confirmed, so it gets a small update
-    echo '{"terminal":"T1","version":2,"result":"rejected","settings":["tip.presets"],"reason":"over 100%"}' >> acks.jsonl
-    owed run acks.jsonl
-    owed status
-    owed show T1
+The main job is `owed run`, which you repeat whenever the settings change or answers arrive. It writes the messages to
+outbox.jsonl. Nothing is known of the terminals at first, so each gets a replacement.
+
+    $ owed run
+    Up to date: 0 of 3 terminals.
+    Outbox: 0 updates, 3 replacements.
+
+Say that T1 and T2 confirm theirs, and then the chain changes its tip presets. T2 doesn't use those, so it's up to date.
+T1 gets a small update, with the rest of the tipping group. T3 hasn't answered, so it gets a new replacement.
+
+    $ echo '{"terminal":"T1","version":1,"result":"applied"}' >> acks.jsonl
+    $ echo '{"terminal":"T2","version":1,"result":"applied"}' >> acks.jsonl
+    $ sed -i.bak 's/10, 15, 20/15, 20, 150/' settings.json
+    $ owed run acks.jsonl
+    Up to date: 1 of 3 terminals.
+    Outbox: 1 update, 1 replacement.
+    $ grep T1 outbox.jsonl
+    {"terminal":"T1","version":2,"kind":"update","base":1,"set":{"tip.enabled":true,"tip.presets":[15,20,150]},"remove":[]}
+
+T1 rejects that update. The next run tries it again, and `status` shows the trouble. Your times will differ.
+
+    $ echo '{"terminal":"T1","version":2,"result":"rejected","settings":["tip.presets"],"reason":"over 100%"}' >> acks.jsonl
+    $ owed run acks.jsonl
+    Up to date: 1 of 3 terminals.
+    Outbox: 1 update, 1 replacement.
+    $ owed status
+    Up to date: 1 of 3 terminals.
+
+    TERMINAL  STORE             CONFIRMED  WAITING SINCE         REFUSALS  STATE
+    T3        beanery/montreal  never      2027-01-08 09:00 UTC  0         version 2 is unanswered
+    T1        beanery/harbor    1          2027-01-08 09:00 UTC  1         version 3 is unanswered
+
+    REJECTED SETTING  TIMES  TERMINALS  LATEST REASON
+    tip.presets       1      1          over 100%
+
+## Commands
 
 | Command | What it does |
 |-|-|
@@ -37,8 +69,9 @@ and 2 for an error. It's safe to run again after any of them.
 **settings.json** is the vendor's, as in [example/settings.json](example/settings.json). `names` lists
 every setting, and `groups` those that travel together. `chains` have `stores`, which have
 `terminals`, and each of the three may have `settings`. The most specific one wins. A value is any
-JSON, and `null` takes away an inherited setting. A terminal that a run finds missing from it, as during
-a repair, gets a replacement when it's back. `hold_after` is optional, and is described below.
+JSON, and `null` takes away an inherited setting. What that leaves for a terminal is its *desired* settings.
+A terminal that a run finds missing from the file, as during a repair, gets a replacement when it's back.
+`hold_after` is optional, and is described below.
 
 **outbox.jsonl** has one line for each terminal that's owed something. A message stays there until
 it's answered or outdated.
@@ -46,7 +79,7 @@ it's answered or outdated.
     {"terminal":"T2","version":1,"kind":"replace","settings":{"languages":["en"],"tip.enabled":false}}
     {"terminal":"T1","version":2,"kind":"update","base":1,"set":{"languages":["fr"]},"remove":["receipt.footer"]}
 
-**Acknowledgments** are lines too. They may come late, twice or in any order, so every run can be
+**Acknowledgments,** or answers, are lines too. They may come late, twice or in any order, so every run can be
 given the same growing file.
 
     {"terminal":"T1","version":2,"result":"applied"}
@@ -55,7 +88,20 @@ given the same growing file.
 
 **record.bin** is the program's own record of all that. Don't edit or remove it. It keeps each terminal's
 four newest unanswered messages. A run lets older ones go, and an answer about one of those counts for
-nothing. The terminal may have applied it, so it gets replacements until it confirms a newer one.
+nothing. The terminal may have applied it, so it's *in doubt*: the record can't vouch for what it has, and it
+gets replacements until it confirms a newer message. [NOTES.md](NOTES.md) lists the other causes of doubt.
+
+record.bin has a checksum, which is checked each time that it's read, along with whether its versions fit
+together. Records from earlier releases still open, and get a checksum when they're next saved, but those
+releases call a newer one damaged.
+
+## What a terminal has to do
+
+- Apply a message whole, or reject it and change nothing.
+- Apply an update only if its `base` is the last version that it applied, and else answer `wrong_base`.
+- Act on a message only if its version is above all that it has seen. Given the latest one again, repeat
+  the answer, which may have been lost.
+- Erase its versions before it takes over another terminal's id.
 
 ## Holding back what a terminal keeps rejecting
 
@@ -68,8 +114,9 @@ gets a *strike* against each bundle of which it names a setting, if the message 
 bundle as settings.json now has it. An absent setting counts as a value.
 
 A bundle with at least N strikes is *held*. Messages leave it as the terminal last confirmed it, and leave out
-any member that it has no confirmed value for. The terminal doesn't count as up to date. `run` says how many
-terminals have holds, and `status` and `show` list each with the reason given for its newest message.
+any member that it has no confirmed value for. The desired settings, with those changes, are the terminal's *target*.
+A terminal with a hold doesn't count as up to date. `run` says how many terminals have holds, and `status` and
+`show` list each with the reason given for its newest message.
 
 `retry` and `resend` clear strikes. So does a run, if it finds that:
 
@@ -83,9 +130,6 @@ nothing: a held bundle is left out, and even values that it confirmed before can
 give the confirmed version and values. No other kind of doubt does this, and nor does a `resend` by an earlier release.
 
 **A hold after a needless `resend` can remove a working setting,** since the replacement leaves the held bundle out.
-
-**Rejections that lead to no hold, such as those that name nothing, are still retried and recorded without
-limit.**
 
 ## Forgetting a retired terminal
 
@@ -136,15 +180,7 @@ it's back in settings.json. Then repeat every `forget`, except for ids that have
     owed --recovering run acks.jsonl
     owed --recovering forget T2
 
-## What a terminal has to do
-
-- Apply a message whole, or reject it and change nothing.
-- Apply an update only if its `base` is the last version that it applied, and else answer `wrong_base`.
-- Act on a message only if its version is above all that it has seen. Given the latest one again, repeat
-  the answer, which may have been lost.
-- Forget its versions before it takes over another terminal's id.
-
-## Two limits
+## Limits
 
 - **A reset that nobody reports goes unnoticed.** If nobody runs `resend`, and no run finds the terminal
   out of settings.json, it can sit on factory settings and count as up to date. That lasts until one of
@@ -153,103 +189,68 @@ it's back in settings.json. Then repeat every `forget`, except for ids that have
   along with it, or if the terminal was out of settings.json at the last run. Then nothing shows that an
   unanswered message had that version. A late answer to it confirms the new message, and the terminal
   can count as up to date on settings that it never got.
+- **An outbox that's cut short counts as lost,** for the lines that it lacks.
+- **After a recovery, a hold can put back an older value, or remove a working one.** It goes by what the
+  restored or fresh record has as confirmed. A needless `resend` can lead to such a removal too.
+- **Rejections that lead to no hold, such as those that name nothing, are retried and recorded without limit.**
+- **A rejection whose reason isn't UTF-8 is skipped with a warning, and never counts.**
+- **A script that feeds `run -` and calls `resend` waits for good,** since each command waits for the other.
+- **`--dir`, or a file of answers, is refused through a symbolic link that leads out of the current folder.**
+  The real path works. The folder's own files can't be links to anywhere outside it either.
+- **One long value pads every row of `show`.**
+- **A large fleet takes a lot of memory.** A run on 100,000 terminals with 19 settings each takes 1 to 3 seconds and
+  1 to 2 GB, if each has one unanswered message at most. If they're all silent, it levels off at 3 GB and a record.bin
+  of 330 MB, however many changes they miss. For 1,000 terminals that's 30 MB and 3.3 MB. One hold on each of the
+  100,000 adds little. With 19 on each, a run or `status` takes 5 seconds and up to 4 GB. Forgetting 50,000 of them
+  takes under a second.
 
 ## What's proved, and what's only tested
 
-A terminal is *in doubt* up to a version if the record can't vouch for what it holds until it confirms a newer
-one. Its *last version* is the highest that the record has heard of. Most of the terms that the claims use are in
-[src/rules.stet](src/rules.stet).
+Stet's compiler proves these promises for every input. Each is about one command, and goes by the settings, the answers
+and the record as that command read them.
 
-**Proved of every outbox that a run writes,** going by the settings that it read and the record that it saved:
+- **A message gives a terminal exactly its target,** which is its desired settings unless something is held back. That
+  goes for a replacement, and for an update applied to the confirmed version that it starts from. A terminal gets no
+  message only if it has confirmed its target.
+- **Nothing is assumed about a terminal.** It gets an update, or nothing, only if it isn't in doubt and no other
+  message is unanswered. An update has only the settings that changed, and their groups.
+- **A group travels together.** An update with one of its settings has every other that the terminal has or should have.
+- **Sending never counts as confirmation.** A version is confirmed only by an answer that says it was applied.
+- **A late answer never moves the record backward.** No command but `forget` lowers a terminal's confirmed version.
+- **No message goes out before it's saved in the record,** and a new one is numbered above every version that the record
+  had for its terminal.
+- **Nothing is held back without cause.** A hold takes strikes from `hold_after` different messages, all sent since the
+  terminal's latest `resend`. Each strike takes that terminal's rejection of a message with those very values.
+- **Only `forget` forgets a terminal,** and it changes no other. It never forgets one that's in settings.json, and
+  without `--recovering`, each terminal that it was given was on record.
 
-- The desired settings are exactly what settings.json asks, except that each held bundle is, whole, as the
-  terminal last confirmed it. A bundle is held exactly when the values that settings.json asks for it have
-  strikes from at least `hold_after` different messages, and aren't what the terminal last confirmed. In
-  both, confirming a message from before its latest `resend` counts as confirming nothing.
-- An update starts from the confirmed version, and applying it to the confirmed settings gives exactly
-  the desired ones. A replacement has the desired settings.
-- An update with one setting of a group has every other that the terminal has or should have. It has no
-  setting but those that changed and their groups.
-- A terminal gets an update, or nothing, only if no other message is unanswered and it isn't in doubt.
-  It gets nothing only if it has confirmed the desired settings.
-- Every terminal that's on record and out of the settings is in doubt, up to its last version.
-- No terminal on record has more than four unanswered messages.
-- The outbox is written only after a record with those messages in it has been saved.
+It's also proved that a run leaves each terminal on record with at most four unanswered messages, and in doubt if it's
+out of settings.json. No command drops an unanswered message unless it's refused, or the terminal has confirmed it or a
+newer one, or is left in doubt. A saved record reads back the same, and only a run with `--recovering` starts afresh
+beside an outbox.
 
-**Proved of every record that a command saves:**
+Some single steps are proved too, though it's only tested that the commands use them as they should. The most specific
+setting wins. A terminal whose condition is known gets no replacement. Resending puts a terminal in doubt and clears its
+strikes, and retrying does nothing but clear strikes. The terminals that are found to lag are just those that aren't
+known to have their desired settings.
 
-- Unless the command is `forget`, no terminal is dropped from the record that it loaded, and no confirmed or
-  last version goes down. Each new message is numbered above its terminal's last version in that record.
-- After `forget`, each terminal that it was given is forgotten, and has the same last version. None is in the
-  settings that it read, and without `--recovering` each was on record. Every other terminal's history is just as
-  it was.
-- No other command forgets a terminal, and none brings one back while it's out of the settings.
-- A forgotten terminal has no confirmed settings, messages, refusals or strikes.
-- An answer is taken in only if it was read, and never after the run has numbered a new message.
-- After `resend`, each terminal that it was given is in doubt up to its last version, and has no strikes.
-  That version is noted as its latest `resend`, which no command but `forget` lowers. No terminal has a strike from
-  a message up to its latest `resend`.
-- `retry` changes no terminal's history, except to clear strikes.
-- A terminal's confirmed version is the one that was loaded, or one that a line just read says it applied,
-  or none if it's forgotten.
-- An unanswered message that was loaded is still there, unless a line just read refuses it, or the terminal
-  has confirmed it or a newer one, or is in doubt up to that version.
-- Each strike was in the record that was loaded, against the same values, or else a line just read has that
-  terminal rejecting an unanswered message with those very values, and naming a setting of the bundle.
-- The saved bytes read back as the same record. A command starts from an empty one only if it found neither a
-  record nor an outbox, or it's a run with `--recovering` that found no record.
+The proofs assume that terminals act as described above. They can't show that a restored or fresh record knows of every
+version in use. These things are only tested:
 
-**Proved of each step in memory:**
+- settings.json is read correctly, including which store and chain a terminal inherits from.
+- The JSON of messages and answers is right, every message gets its line in the outbox, and every line of the answers
+  and of the old outbox reaches the record.
+- The recovery steps work and use no version again, and only `--recovering` lets an unknown terminal's answer in.
+- Commands take turns, keep to one folder and use the right files, and outbox.jsonl is replaced whole.
+- An unanswered message keeps its version from run to run, and terminals do catch up.
+- A rejection gives every strike that it should, and a run and `retry` clear the right ones. Only `resend` starts a
+  terminal's holds afresh.
+- Each command accepts all that it should, `resend` and `retry` refuse a forgotten id, and a forgotten terminal takes
+  at most 100 bytes besides its id.
+- What the commands print is right, including the counts and how long a terminal has waited.
 
-- Given a terminal's own settings, its store's and its chain's, the most specific wins.
-- Sending confirms nothing and ends no doubt. A terminal whose condition is known gets no replacement.
-- No step but taking in an answer confirms a message. Only that, letting go and forgetting its terminal drop
-  an unanswered one.
-- Letting go keeps a terminal's four newest unanswered messages, or all if it has fewer. It puts the
-  terminal in doubt up to the newest of the others, and no further.
-- A version from the old outbox that's beyond the terminal's last, by at most a million (or a million million
-  with `--recovering`), becomes its last and puts it in doubt. One that isn't beyond it changes nothing.
-- An answer is taken in exactly if its terminal is in settings.json or on record, even as forgotten, and its
-  version is at most a million beyond the terminal's last. It changes no other terminal's history. (A run with
-  `--recovering` first puts the terminal on record.)
-- `applied`, for an unanswered message, confirms that message's settings, and no other answer confirms any.
-  A refusal ends the wait for its message, so that it isn't offered again.
-- An answer about an earlier version than the confirmed one changes nothing. Any other puts the terminal
-  in doubt in just the cases that NOTES.md lists.
-- No true answer, however late, makes the record rule out the version that the terminal is really at.
-- The terminals that are found to lag are just those that aren't known to hold all that settings.json asks.
-  That includes every terminal with a hold. `status` and `show` judge by the record just as it was loaded.
+The tests play the whole command against simulated terminals, on a network that loses, repeats and reorders. They also
+overlap two commands, replace the folder under one, and stop one with a kill, a power cut or a disk error.
 
-**Where the proofs stop.** They're about one command at a time, and assume that terminals act as above. They go
-by the record that was loaded, so they don't show that a restored or fresh one knows of every version in use.
-These are only tested:
-
-- Reading settings.json, including which store and chain a terminal inherits from.
-- The JSON of messages and answers, that every message gets its line in outbox.jsonl, and that every line of
-  the answers and of the old outbox is handed to the record.
-- That the recovery steps work and use no version again, and that only `--recovering` lets an unknown
-  terminal's answer in.
-- The files' names, the lock, that a command keeps to one folder, and that outbox.jsonl is replaced whole.
-- That an unanswered message keeps its version from run to run, and that terminals do catch up.
-- That only `resend` starts a terminal's holds afresh, that a rejection gives every strike that it should, and which strikes a run and `retry` clear.
-- That each command accepts all that it should, that `resend` and `retry` refuse a forgotten id, and that a
-  forgotten terminal takes at most 100 bytes besides its id.
-- What the commands print, including `run`'s count of terminals that are up to date, the counts of rejections
-  and holds, and how long a terminal has waited.
-
-One test plays the whole command against simulated terminals, on a network that loses, repeats and
-reorders. They repeat their answers, go unheard through several changes, leave settings.json and return,
-have settings held and retried, are reset with and without a `resend`, and are forgotten and replaced, and
-record.bin is restored from backups. Other tests overlap two commands, or stop one with a kill, a power cut
-or a disk error, and check both the record and the outbox. One replaces the folder before each file operation of
-each command, and one follows the recovery steps after drawn stories of terminals that come and go.
-
-**Checked at run time:** record.bin's checksum, and that its versions fit together, each time that it's
-read. A record from before there were checksums gets one when it's next saved. Records from earlier
-releases still open, but those releases call a newer one damaged.
-
-A run on 100,000 terminals with 19 settings each takes 1 to 3 seconds, and 1 to 2 GB of memory, if
-each has one unanswered message at most. If they're all silent, it levels off at 3 GB and a record.bin of
-330 MB, however many changes they miss. For 1,000 terminals that's 30 MB and 3.3 MB. One hold on each of
-the 100,000 adds little. With 19 on each, a run or `status` takes 5 seconds and up to 4 GB. Forgetting
-50,000 of them takes under a second.
+`stet prove --thorough` and `stet test --thorough --scripts` check all of this. The claims about the whole program are
+at the end of [src/main.stet](src/main.stet), and most of their terms are in [src/rules.stet](src/rules.stet).

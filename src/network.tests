@@ -396,7 +396,7 @@ fn World.doubt(edit self, id: Id) {
 fn World.restore(edit self) {
   backup = @backup else panic("a story begins with a backup")
 
-  // This is one of README.md's two limits: no outbox has the versions that the backup lacks.
+  // This is one of README.md's limits: no outbox has the versions that the backup lacks.
   if @missing.any(id => @last_written(id) > backup.last_versions[id]) { return }
 
   write_file("record.bin", backup.record)
